@@ -1,0 +1,98 @@
+// The door's table, and how the door searches it.
+
+// The number that a key tag sends.
+pub data Tag { number: u64 }
+
+// When a tag opens the door, in minutes after midnight.
+pub data Hours { from: u16, until: u16 }
+
+pub data Record { tag: Tag, hours: Hours }
+
+// A search stops at an empty slot, and passes over a removed one.
+pub type Flag = empty | active | removed
+
+// The record only means something while the slot is active.
+pub data Slot { flag: Flag, record: Record }
+
+// A table's header counts its slots in 32 bits.
+pub type Slots = List<Slot> where 1 <= it.size <= 0xffff_ffff
+
+pub const blank = Slot {
+  flag: :empty,
+  record: Record { tag: Tag { number: 0 }, hours: Hours { from: 0, until: 0 } },
+}
+
+pub fn Slot.opens_for(self, tag: Tag) -> Bool { @flag is :active and @record.tag == tag }
+
+// The slot where the search for a tag starts, in a table of `size` slots.
+pub fn start(tag: Tag, size: Size) -> Size {
+  require size > 0
+  claim result < size
+
+  Int((tag.number *% 0x9e37_79b9_7f4a_7c15) >> 32) % size
+}
+
+// The slot that a search reads after `at`.
+pub fn next(at: Size, size: Size) -> Size {
+  require at < size
+
+  if at + 1 < size { at + 1 } else { 0 }
+}
+
+// What the door answers for a tag. Every claim about the door is in these terms.
+pub spec fn answer(slots: Slots, tag: Tag) -> Hours? {
+  scan(slots, tag, start(tag, slots.size), slots.size)
+}
+
+// The rest of a search that has come to slot `at`, and gives up after `left` more slots.
+pub spec fn scan(slots: [Slot], tag: Tag, at: Int, left: Int) -> Hours? {
+  decreases left
+
+  if left <= 0 or not (0 <= at < slots.size) { return none }
+  slot = slots[at]
+  if slot.flag is :empty { return none }
+  if slot.flag is :active and slot.record.tag == tag { return slot.record.hours }
+  scan(slots, tag, if at + 1 == slots.size { 0 } else { at + 1 }, left - 1)
+}
+
+// The slot in which the door finds a tag.
+pub fn locate(slots: Slots, tag: Tag) -> Size? {
+  claim match result {
+    some(found) => found < slots.size and answer(slots, tag) == slots[found].record.hours
+    none => answer(slots, tag) is none
+  }
+
+  var at = start(tag, slots.size)
+  for step in 0..slots.size {
+    invariant at < slots.size
+    invariant answer(slots, tag) == scan(slots, tag, at, slots.size - step)
+
+    if slots[at].flag is :empty { return none }
+    if slots[at].opens_for(tag) { return at }
+    at = next(at, slots.size)
+  }
+
+  none
+}
+
+pub fn find(slots: Slots, tag: Tag) -> Hours? {
+  claim result == answer(slots, tag)
+
+  slots[try locate(slots, tag)].record.hours
+}
+
+// Whether a slot is active though the door never finds it, because an earlier copy of its tag or an
+// empty slot ends the search first. An update that was cut short leaves such slots.
+pub fn is_hidden(slots: Slots, at: Size) -> Bool {
+  slots[at].flag is :active and locate(slots, slots[at].record.tag) != at
+}
+
+// The records that the door can find, one for each tag, in the order of their slots.
+pub fn records(slots: Slots) -> List<Record> {
+  var found = List<Record>()
+  for at, slot in slots {
+    if slot.flag is :active and not is_hidden(slots, at) { found.push(slot.record) }
+  }
+
+  found
+}

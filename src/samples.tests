@@ -1,0 +1,32 @@
+// Small tables for the tests, drawn as text.
+import ./door { Hours, Record, Slot, Slots, Tag }
+
+// A different set of hours for each digit.
+pub fn hours(digit: Int) -> Hours { Hours { from: u16(digit * 60), until: 22 * 60 } }
+
+// The tag that a name such as "b3" stands for in a table of `size` slots. The digit is the slot
+// where its search starts, and the letter tells it from the others that start there.
+pub fn tag(name: Str, size: Size) -> Tag {
+  var to_skip = Int(name[0] - 'a'), candidate = Tag { number: 1 }
+  loop {
+    if door.start(candidate, size) == name[1] - '0' {
+      if to_skip == 0 { return candidate }
+      to_skip -= 1
+    }
+
+    candidate.number += 1
+  }
+}
+
+// Reads a drawing such as ". a1=7 x": an empty slot, tag a1 with hours(7), and a removed slot.
+pub fn drawn(drawing: Str) -> Slots {
+  words = drawing.words().list()
+  words.map(word => match word {
+    "." => door.blank
+    "x" => Slot { ..door.blank, flag: :removed }
+    else => Slot {
+      flag: :active,
+      record: Record { tag: tag(word, words.size), hours: hours(Int(word[3] - '0')) },
+    }
+  })
+}
