@@ -84,6 +84,8 @@ pub fn find(slots: Slots, tag: Tag) -> Hours? {
 // Whether a slot is active though the door never finds it, because an earlier copy of its tag or an
 // empty slot ends the search first. An update that was cut short leaves such slots.
 pub fn is_hidden(slots: Slots, at: Size) -> Bool {
+  require at < slots.size
+
   slots[at].flag is :active and locate(slots, slots[at].record.tag) != at
 }
 

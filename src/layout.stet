@@ -1,0 +1,81 @@
+// The bytes of the table's file, which README.md describes: a header, and then the slots.
+must not panic
+
+import ./door { Flag, Hours, Record, Slot, Slots, Tag }
+
+const magic = "DOORTAB1"
+const header_bytes = 16
+
+// A slot is its flag and then its record. Its size divides a sector's, so none lies across two.
+const slot_bytes = 16
+
+pub type Damage = not_a_table | wrong_size | unknown_flag(slot: Int)
+
+pub Damage is Shown {
+  fn text(self) -> LogLine {
+    match self {
+      :not_a_table => "it isn't a door's table"
+      :wrong_size => "its size doesn't match its header"
+      :unknown_flag(slot) => "slot {slot} has an unknown flag"
+    }
+  }
+}
+
+pub table flag_byte(flag: Flag) -> u8 {
+  :empty   => 0
+  :active  => 1
+  :removed => 2
+}
+
+table flag_of(byte: u8) -> Flag? {
+  0    => :empty
+  1    => :active
+  2    => :removed
+  else => none
+}
+
+pub fn record_bytes(record: Record) -> List<u8> {
+  var bytes: List<u8> = [0, 0, 0]
+  bytes.put_be16(record.hours.from)
+  bytes.put_be16(record.hours.until)
+  bytes.put_be64(record.tag.number)
+  bytes
+}
+
+fn decode_slot(bytes: [u8]) -> Slot? {
+  require bytes.size == slot_bytes
+
+  hours = Hours { from: bytes.load_be16(4), until: bytes.load_be16(6) }
+  tag = Tag { number: bytes.load_be64(8) }
+  Slot { flag: try flag_of(bytes[0]), record: Record { tag, hours } }
+}
+
+pub fn encode(slots: Slots) -> List<u8> {
+  var bytes = copy magic.bytes
+  bytes.put_be32(u32(slots.size))
+  bytes.put_be32(0)
+  for slot in slots {
+    bytes.push(flag_byte(slot.flag))
+    bytes.extend(record_bytes(slot.record))
+  }
+
+  bytes
+}
+
+pub fn decode(bytes: [u8]) -> Slots {
+  if bytes.size < header_bytes or not bytes.starts_with(magic) { fail Damage.not_a_table }
+  size = Int(bytes.load_be32(magic.size))
+  if size == 0 or bytes.size != header_bytes + size * slot_bytes { fail Damage.wrong_size }
+
+  var slots = List.filled(size, door.blank)
+  for at in 0..size {
+    from = header_bytes + at * slot_bytes
+    slots[at] = decode_slot(bytes[from..from + slot_bytes]) else fail Damage.unknown_flag(at)
+  }
+
+  slots
+}
+
+pub proof fn a_slot_reads_back(slot: Slot) {
+  claim decode_slot([flag_byte(slot.flag)] + record_bytes(slot.record)) == slot
+}
