@@ -1,4 +1,5 @@
 // Small tables for the tests, drawn as text.
+import ./changes { Change, Changes }
 import ./door { Hours, Record, Slot, Slots, Tag }
 
 // A different set of hours for each digit.
@@ -28,5 +29,18 @@ pub fn drawn(drawing: Str) -> Slots {
       flag: :active,
       record: Record { tag: tag(word, words.size), hours: hours(Int(word[3] - '0')) },
     }
+  })
+}
+
+// Reads changes such as "+a0=7 ~b1=8 -c2", which add, change and remove a tag.
+pub fn asked(drawing: Str, size: Size) -> Changes {
+  Map.of(drawing.words().list(), word => {
+    change: Change = match word[0] {
+      '+' => :add(hours(Int(word[4] - '0')))
+      '~' => :change(hours(Int(word[4] - '0')))
+      else => :remove
+    }
+
+    (tag(word[1..], size), change)
   })
 }
