@@ -47,6 +47,7 @@ pub spec fn answer(slots: Slots, tag: Tag) -> Hours? {
 // The rest of a search that has come to slot `at`, and gives up after `left` more slots.
 pub spec fn scan(slots: [Slot], tag: Tag, at: Int, left: Int) -> Hours? {
   decreases left
+  claim result is none or any slot in slots { slot.flag is :active and slot.record.tag == tag }
 
   if left <= 0 or not (0 <= at < slots.size) { return none }
   slot = slots[at]
