@@ -1,0 +1,19 @@
+import ./rounds { Write }
+import ./samples { asked, drawn }
+
+// Tries to change a0's hours from 7 to 8, with a round for each write.
+fn approves(writes: [(Size, Write)]) -> Bool {
+  proposed = writes.map(write => Map.of_pairs([write]))
+  approve(drawn("a0=7 . . ."), asked("~a0=8", 4), proposed) is not none
+}
+
+test "a plan has to be in a safe order, and has to finish the job" {
+  record: (Size, Write) = (1, :record(drawn("a0=8 . . .")[0].record))
+  activate: (Size, Write) = (1, :flag(:active))
+  retire: (Size, Write) = (0, :flag(:removed))
+  expect approves([record, activate, retire])
+  expect not approves([record, retire, activate])
+  expect not approves([activate, record, retire])
+  expect not approves([record, activate])
+  expect not approves([])
+}
