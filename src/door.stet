@@ -82,19 +82,39 @@ pub fn find(slots: Slots, tag: Tag) -> Hours? {
   slots[try locate(slots, tag)].record.hours
 }
 
-// Whether a slot is active though the door never finds it, because an earlier copy of its tag or an
-// empty slot ends the search first. An update that was cut short leaves such slots.
-pub fn is_hidden(slots: Slots, at: Size) -> Bool {
+// The slots that have this flag.
+pub fn positions(slots: Slots, flag: Flag) -> List<Size> {
+  var found = List<Size>()
+  for at, slot in slots {
+    if slot.flag == flag { found.push(at) }
+  }
+
+  found
+}
+
+// How many slots a search passes over before it comes to the record at `at`.
+pub fn slots_passed(slots: Slots, at: Size) -> Size {
   require at < slots.size
 
-  slots[at].flag is :active and locate(slots, slots[at].record.tag) != at
+  (at - start(slots[at].record.tag, slots.size)).floor_mod(slots.size)
+}
+
+// The slots that are active though the door never finds them, because an earlier copy of the tag or
+// an empty slot ends the search first. An update that was cut short leaves such slots.
+pub fn hidden(slots: Slots) -> List<Size> {
+  var found = List<Size>()
+  for at, slot in slots {
+    if slot.flag is :active and locate(slots, slot.record.tag) != at { found.push(at) }
+  }
+
+  found
 }
 
 // The records that the door can find, one for each tag, in the order of their slots.
 pub fn records(slots: Slots) -> List<Record> {
   var found = List<Record>()
   for at, slot in slots {
-    if slot.flag is :active and not is_hidden(slots, at) { found.push(slot.record) }
+    if slot.flag is :active and locate(slots, slot.record.tag) == at { found.push(slot.record) }
   }
 
   found

@@ -7,13 +7,13 @@ test "a search passes other tags and removed slots, and wraps around" {
 test "a search stops at an empty slot, which hides what's behind it" {
   slots = drawn("a0=6 . b0=7 .")
   expect find(slots, tag("b0", 4)) is none
-  expect is_hidden(slots, 2)
+  expect hidden(slots) == [2]
 }
 
 test "the first copy of a tag hides the second" {
   slots = drawn("a3=6 . . a3=7")
   expect records(slots) == [Record { tag: tag("a3", 4), hours: hours(7) }]
-  expect is_hidden(slots, 0) and not is_hidden(slots, 3)
+  expect hidden(slots) == [0]
 }
 
 test "a removed slot doesn't open for the tag that it held" {

@@ -44,3 +44,12 @@ pub fn asked(drawing: Str, size: Size) -> Changes {
     (tag(word[1..], size), change)
   })
 }
+
+// The table without the leftover records of its inactive slots, to compare with a drawing.
+pub fn without_leftovers(slots: Slots) -> Slots {
+  slots.map(slot => if slot.flag is :active {
+    slot
+  } else {
+    Slot { ..door.blank, flag: slot.flag }
+  })
+}
