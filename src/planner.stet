@@ -65,20 +65,46 @@ fn Draft.shorten_scans(edit self) {
   @set_flags(door.positions(@slots, :removed), :empty)
 }
 
+// Writes each record to the first empty slot of its search, and removes any copy that it replaces.
+fn Draft.place(edit self, records: [Record]) {
+  var moves = List<Move>(), taken = Set<Size>()
+  for record in records {
+    start = door.start(record.tag, @slots.size)
+    to = @first_free(start, @slots.size, :empty, taken) else panic("admit left room for it")
+    taken.add(to)
+    moves.push(Move { record, to, from: door.locate(@slots, record.tag) })
+  }
+
+  @make_moves(moves)
+}
+
+// A tag has two slots while its hours change, so a crowded table takes several batches. Each uses
+// only half of the empty slots, since scans get very long as the last ones fill.
+fn Draft.change_hours(edit self, records: [Record]) {
+  if records.is_empty() { return }
+  for batch in records.chunks(door.positions(@slots, :empty).size / 2) {
+    @place(batch)
+    @shorten_scans()
+  }
+}
+
 // The changes have to be ones that changes.admit accepted for this table.
 pub fn propose(slots: Slots, changes: Changes) -> List<Round> {
-  var draft = Draft { slots }
+  var removed = List<Size>(), changed = List<Record>(), added = List<Record>()
+  for tag, change in changes {
+    match change {
+      :remove => removed.push(door.locate(slots, tag) else panic("admit passes over a missing tag"))
+      :change(hours) => changed.push(Record { tag, hours })
+      :add(hours) => added.push(Record { tag, hours })
+    }
+  }
 
   // Hidden copies go first, in a round of their own, since any later write could uncover one.
+  var draft = Draft { slots }
   draft.set_flags(door.hidden(slots), :removed)
-
-  removed = changes.filter_map((tag, change) => if change is :remove {
-    door.locate(slots, tag)
-  } else {
-    none
-  })
-
   draft.set_flags(removed, :removed)
   draft.shorten_scans()
+  draft.change_hours(changed)
+  draft.place(added)
   draft.rounds
 }

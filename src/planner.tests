@@ -1,5 +1,8 @@
+import random
+import ./changes { Change }
+import ./door { Hours, Tag }
 import ./plan { Plan }
-import ./samples { asked, drawn, without_leftovers }
+import ./samples { asked, drawn, hours, tag, without_leftovers }
 
 fn planned(drawing: Str, drawn_changes: Str) -> Plan {
   slots = drawn(drawing)
@@ -30,3 +33,90 @@ test "the longest search gets the shortcut" {
 }
 
 test "a table with no empty slot gets some back" { expect ends_as("x x a0=7", "", "a0=7 . .") }
+
+test "an addition is a record, and then a flag" {
+  record = drawn("b0=8 . . .")[0].record
+  expect planned("a0=7 . . .", "+b0=8").rounds
+    == [Map.of_pairs([(1, Write.record(record))]), Map.of_pairs([(1, Write.flag(:active))])]
+}
+
+test "every tag of a full table can change its hours" {
+  expect ends_as("a0=7 a1=7 a2=7 . .", "~a0=1 ~a1=2 ~a2=3", "a0=1 a1=2 a2=3 . .")
+}
+
+test "an addition doesn't uncover the stranded copy that a kill left" {
+  expect ends_as(". b0=6 . .", "+a0=7", "a0=7 . . .")
+}
+
+// Which slots are in use once these tags are put in an empty table. Their order makes no difference
+// to that, or to the total length of their searches.
+fn used_in_fresh_table(records: [Record], size: Size) -> List<Bool> {
+  var used = List.filled(size, false)
+  for record in records {
+    var at = door.start(record.tag, size)
+    while used[at] { at = (at + 1) % size }
+    used[at] = true
+  }
+
+  used
+}
+
+// The plan has to be approved, and has to leave a table as tidy as a new one.
+fn check_plan(slots: Slots, wanted: Changes) {
+  accepted = changes.admit(slots, wanted).accepted
+  approved = plan.approve(slots, accepted, propose(slots, accepted)) else panic("not approved")
+  expect approved.after.map(slot => slot.flag)
+    == used_in_fresh_table(door.records(approved.after), slots.size)
+      .map(is_used => if is_used { Flag.active } else { :empty })
+}
+
+// Asks for hours, or with none for a removal, in the words that suit the table.
+fn change_for(slots: Slots, tag: Tag, goal: Hours?) -> Change {
+  new_hours = goal else return :remove
+  if door.find(slots, tag) is none { :add(new_hours) } else { :change(new_hours) }
+}
+
+test "every table of four slots can be updated, however it was left" {
+  set_time_limit(120s)
+  kinds = ["a3=1", "a3=2", "b3=1", "a0=1", "x", "."].map(word => drawn("{word} . . .")[0])
+  tags = ["a3", "b3", "a0"].map(name => tag(name, 4))
+  for layout in 0..kinds.size.pow(4) {
+    slots: Slots = List.filled_by(4, at => kinds[layout / kinds.size.pow(at) % kinds.size])
+    for choices in 0..27 {
+      var wanted = Map<Tag, Change>()
+      for index, each_tag in tags {
+        match choices / 3.pow(index) % 3 {
+          0 => {}
+          1 => wanted[each_tag] = change_for(slots, each_tag, hours(3))
+          else => wanted[each_tag] = :remove
+        }
+      }
+
+      check_plan(slots, wanted)
+    }
+  }
+}
+
+test "a table can be updated again after a kill at any write" (seed: Int) {
+  var rng = random.new(seed)
+  size = 3 + rng.below(40)
+  var slots: Slots = List.filled(size, door.blank)
+  for _ in 0..12 {
+    var wanted = Map<Tag, Change>()
+    for _ in 0..rng.below(2 * size) {
+      some_tag = Tag { number: u64(rng.below(3 * size) * 1_000_003) }
+      goal = if rng.below(4) == 0 { none } else { hours(rng.below(9)) }
+      wanted[some_tag] = change_for(slots, some_tag, goal)
+    }
+
+    check_plan(slots, wanted)
+
+    proposed = propose(slots, changes.admit(slots, wanted).accepted)
+    last = rng.below(2 * proposed.size + 1)
+    for index, round in proposed.first_items(last + 1) {
+      var landed = copy round
+      if index == last { landed.retain((_, _) => rng.below(2) == 0) }
+      rounds.apply(edit slots, landed)
+    }
+  }
+}
