@@ -2,12 +2,15 @@
 must not panic
 
 import ./door { Flag, Hours, Record, Slot, Slots, Tag }
+import ./rounds { Write }
 
 const magic = "DOORTAB1"
 const header_bytes = 16
 
 // A slot is its flag and then its record. Its size divides a sector's, so none lies across two.
 const slot_bytes = 16
+const sector_bytes = 512
+pub const slots_per_sector = sector_bytes / slot_bytes
 
 pub type Damage = not_a_table | wrong_size | unknown_flag(slot: Int)
 
@@ -21,7 +24,7 @@ pub Damage is Shown {
   }
 }
 
-pub table flag_byte(flag: Flag) -> u8 {
+table flag_byte(flag: Flag) -> u8 {
   :empty   => 0
   :active  => 1
   :removed => 2
@@ -34,7 +37,7 @@ table flag_of(byte: u8) -> Flag? {
   else => none
 }
 
-pub fn record_bytes(record: Record) -> List<u8> {
+fn record_bytes(record: Record) -> List<u8> {
   var bytes: List<u8> = [0, 0, 0]
   bytes.put_be16(record.hours.from)
   bytes.put_be16(record.hours.until)
@@ -74,6 +77,23 @@ pub fn decode(bytes: [u8]) -> Slots {
   }
 
   slots
+}
+
+// Bytes to write, and where in the file they go.
+pub data Patch { offset: Int, bytes: List<u8> }
+
+pub fn patch(at: Size, write: Write) -> Patch {
+  // A flag is written alone, and a record touches no flag and no other slot.
+  claim match write {
+    :flag(_) => result.offset == 16 + 16 * at and result.bytes.size == 1
+    :record(_) => result.offset == 17 + 16 * at and result.bytes.size == 15
+  }
+
+  offset = header_bytes + at * slot_bytes
+  match write {
+    :flag(flag) => Patch { offset, bytes: [flag_byte(flag)] }
+    :record(record) => Patch { offset: offset + 1, bytes: record_bytes(record) }
+  }
 }
 
 pub proof fn a_slot_reads_back(slot: Slot) {
