@@ -119,3 +119,15 @@ pub fn records(slots: Slots) -> List<Record> {
 
   found
 }
+
+// The most slots that the door has to read for any tag, whether or not it's in the table.
+pub fn longest_scan(slots: Slots) -> Int {
+  first_empty = slots.find_where(slot => slot.flag is :empty) else return slots.size
+  var longest = 0, run = 0
+  for step in 1..slots.size {
+    run = if slots[(first_empty + step) % slots.size].flag is :empty { 0 } else { run + 1 }
+    longest = max(longest, run)
+  }
+
+  longest + 1
+}

@@ -31,3 +31,9 @@ test "starting slots" {
   expect start(Tag { number: 1 }, 1000) == 769
   expect start(Tag { number: 0xffff_ffff_ffff_ffff }, 1000) == 526
 }
+
+test "the longest scan counts the empty slot that ends it" {
+  expect longest_scan(drawn(". . .")) == 1
+  expect longest_scan(drawn("x . a2=7 . a4=7")) == 3
+  expect longest_scan(drawn("x x x")) == 3
+}

@@ -1,37 +1,88 @@
 // The command line, the messages and the exit codes.
 import cli
 import io
+import ./changes { Changes }
 import ./door
 import ./layout
-import ./notation
+import ./notation { hours_text, tag_text }
+import ./report
 import ./table_file
+import ./update
+
+// A table that exists is only ever changed by an approved plan, in place.
+claim never uses files except [
+  files.read,
+  table_file.create,
+  table_file.read,
+  table_file.open_to_edit,
+  table_file.Editor.carry_out,
+]
 
 // Edits a laundry door's table of key tags while the door is using it.
 data Options { command: Command }
 
 type Command =
-  | create(table: cli.File, Create)   // make an empty table
-  | show(table: cli.File)             // list the tags that the door can find
+  | create(table: cli.File, Create)  // make an empty table
+  | update(table: cli.File, changes: cli.FileOrDash, Update)  // add, change and remove tags
+  | tidy(table: cli.File, Update)  // only clean up duplicates and shorten scans
+  | show(table: cli.File)  // list the tags that the door can find
   | find(table: cli.File, tag: Text)  // print the hours that the door finds for a tag
 
 data Create {
   slots: u32,  // the table's size, which is two more than the tags that it can hold
 } where slots >= 3, "--slots must be at least 3"
 
+data Update {
+  dry_run: Bool,           // list the writes, and don't make them
+  pause: Duration = 50ms,  // the wait after each round, which has to outlast a search by the door
+}
+
 Options is cli.Cli { command as "COMMAND" }
 Create is cli.Cli { slots as "--slots N" }
+Update is cli.Cli { dry_run as "-n --dry-run" }
 
-table Exit | code: u8 {
-  done     | 0
-  left_out | 1
-  refused  | 2
+table Exit  | code: u8 {
+  done      | 0
+  left_out  | 1
+  refused   | 2
+  cut_short | 3
 }
 
 type NotATag { text: Text }
 
+fn read_changes(file: cli.FileOrDash) -> Changes {
+  // Bytes that aren't UTF-8 are harmless in a comment, and are refused anywhere else.
+  changes.parse(io.reader_or_stdin(file.path()).read_all().utf8_lossy())
+}
+
+fn update_table(table: Path, asked: Changes, options: Update) -> Exit {
+  claim if options.dry_run { update.perform never called }
+
+  outcome = if options.dry_run {
+    update.preview(table, asked)
+  } else {
+    update.perform(table, asked, options.pause)
+  }
+
+  for tag, change in asked {
+    // This is harmless in a second run, but a mistyped number would leave a lost tag working.
+    if change is :remove and not outcome.plan.changes.has(tag) {
+      Log.line("doortable: {tag_text(tag)} wasn't in the table")
+    }
+  }
+
+  for tag in outcome.no_room { Log.line("doortable: {tag_text(tag)} won't fit") }
+  if options.dry_run {
+    for line in report.writes(outcome.plan) { Console.print(line) }
+  }
+
+  for line in report.summary(outcome.plan) { Console.print(line) }
+  if outcome.no_room.is_empty() { :done } else { :left_out }
+}
+
 fn show(table: Path) -> Exit {
   for record in door.records(table_file.read(table)).sorted_by(record => record.tag.number) {
-    Console.print("{notation.tag_text(record.tag)} {notation.hours_text(record.hours)}")
+    Console.print("{tag_text(record.tag)} {hours_text(record.hours)}")
   }
 
   :done
@@ -40,11 +91,11 @@ fn show(table: Path) -> Exit {
 fn find(table: Path, text: Str) -> Exit {
   tag = notation.parse_tag(text) else fail NotATag { text }
   hours = door.find(table_file.read(table), tag) else {
-    Log.line("doortable: {notation.tag_text(tag)} isn't in the table")
+    Log.line("doortable: {tag_text(tag)} isn't in the table")
     return :left_out
   }
 
-  Console.print(notation.hours_text(hours))
+  Console.print(hours_text(hours))
   :done
 }
 
@@ -54,20 +105,29 @@ fn run(command: Command) -> Exit {
       table_file.create(table.path(), options.slots)
       :done
     }
+    :update(table, file, options) => update_table(table.path(), read_changes(file), options)
+    :tidy(table, options) => update_table(table.path(), Map(), options)
     :show(table) => show(table.path())
     :find(table, tag) => find(table.path(), tag)
   }
 }
 
-fn report(exit: Exit, message: LogLine) -> u8 { io.report(exit.code, "doortable: {message}") }
+fn stop(exit: Exit, message: LogLine) -> u8 { io.report(exit.code, "doortable: {message}") }
 
 fn main() -> u8 {
   options = cli.read<Options>("doortable") catch e { return cli.report(e) }
   exit = run(options.command) catch e {
     return match e {
-      io.Error(error) => report(:refused, "{error}")
-      layout.Damage(damage) => report(:refused, "can't use that file: {damage}")
-      NotATag(bad) => report(:refused, "{bad.text} isn't a tag's hexadecimal number")
+      io.Error(error) => stop(:refused, "{error}")
+      layout.Damage(damage) => stop(:refused, "can't use that file: {damage}")
+      changes.BadLine(line) => stop(:refused, "line {line.number}: {line.mistake.message}")
+      changes.Conflict(:already_there(tag)) =>
+        stop(:refused, "can't add {tag_text(tag)}: it's there already, with other hours")
+      changes.Conflict(:not_there(tag)) =>
+        stop(:refused, "can't change {tag_text(tag)}: it isn't in the table")
+      table_file.CutShort(cut) =>
+        stop(:cut_short, "{cut.cause}; the table still works, so run this again to finish")
+      NotATag(bad) => stop(:refused, "{bad.text} isn't a tag's hexadecimal number")
     }
   }
 

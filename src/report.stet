@@ -1,0 +1,34 @@
+// What an update prints.
+import ./door
+import ./notation { hours_text, tag_text }
+import ./plan { Plan }
+
+// Every write, round by round.
+pub fn writes(plan: Plan) -> List<Text> {
+  var lines = List<Text>()
+  for index, round in plan.rounds {
+    lines.push("round {index + 1}")
+    for at, write in round {
+      lines.push(match write {
+        :record(record) => "  slot {at}: write {tag_text(record.tag)} {hours_text(record.hours)}"
+        :flag(flag) => "  slot {at}: mark {flag.name}"
+      })
+    }
+  }
+
+  lines
+}
+
+pub fn summary(plan: Plan) -> List<Text> {
+  added = plan.changes.count((_, change) => change is :add(_))
+  changed = plan.changes.count((_, change) => change is :change(_))
+  removed = plan.changes.count((_, change) => change is :remove)
+  hidden = door.hidden(plan.before).size.with_noun("hidden copy", "hidden copies")
+  longest = door.longest_scan(plan.after).with_noun("slot", "slots")
+  write_count = plan.rounds.sum(round => round.size).with_noun("write", "writes")
+  [
+    "{added} added, {changed} changed, {removed} removed, {hidden} cleaned up",
+    "longest scan: {longest}, was {door.longest_scan(plan.before).with_commas()}",
+    "{write_count} in {plan.rounds.size.with_noun("round", "rounds")}",
+  ]
+}
