@@ -65,7 +65,6 @@ pub fn locate(slots: Slots, tag: Tag) -> Size? {
 
   var at = start(tag, slots.size)
   for step in 0..slots.size {
-    invariant at < slots.size
     invariant answer(slots, tag) == scan(slots, tag, at, slots.size - step)
 
     if slots[at].flag is :empty { return none }

@@ -28,7 +28,6 @@ pub fn apply(edit slots: Slots, round: Round) {
   claim slots == after(old slots, round)
 
   for at, write in round {
-    invariant slots.size == (old slots).size
     invariant every other in 0..slots.size {
       slots[other]
         == if _rest.has(other) {

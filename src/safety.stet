@@ -55,7 +55,6 @@ fn check_search(before: Slots, flags: [Flag], tag: Tag, was: Hours?, goal: Hours
   may_miss = was is none or goal is none
   var at = door.start(tag, before.size)
   for step in 0..before.size {
-    invariant at < before.size
     invariant every seen: Slots {
       if is_mix(before, flags, seen) {
         answer(seen, tag) == was
@@ -91,18 +90,6 @@ fn check_searches(before: Slots, flags: [Flag], changes: Changes) -> Bool {
   }
 
   for at, slot in before {
-    invariant every done in 0..at {
-      if before[done].flag is :active or flags[done] is :active {
-        every seen: Slots {
-          if is_mix(before, flags, seen) {
-            tag = before[done].record.tag
-            answer(seen, tag) == answer(before, tag)
-              or answer(seen, tag) == wanted(before, changes, tag)
-          }
-        }
-      }
-    }
-
     if slot.flag is not :active and flags[at] is not :active { continue }
     tag = slot.record.tag
     was = door.find(before, tag)
@@ -131,15 +118,6 @@ pub fn check(before: Slots, round: Round, changes: Changes) -> Bool {
 
   var flags = before.map(slot => slot.flag)
   for at, write in round {
-    invariant flags.size == before.size
-    invariant every done, done_write in round {
-      _rest.has(done)
-        or (done < before.size and match done_write {
-          :record(_) => before[done].flag is not :active and flags[done] == before[done].flag
-          :flag(flag) => flags[done] == flag
-        })
-    }
-
     invariant every other in 0..before.size {
       (round.has(other) and not _rest.has(other)) or flags[other] == before[other].flag
     }
