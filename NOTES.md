@@ -12,9 +12,26 @@
 1. My tag keeps working. After every write, and after a kill or a power cut, a tag that stays finds
    its old hours or its new ones, whoever else is added, moved or removed.
 2. A half-written slot never opens the door.
-3. Old hours never come back, and a removed tag stays out: no hidden duplicate is ever uncovered.
+3. No hidden duplicate is ever uncovered, to let a removed tag in or bring back earlier hours.
 4. Every search ends, because the last empty slot is never filled.
 5. Nobody is left out silently. A finished update has made every change, or named the tag that
    didn't fit.
 6. The door sees the update: the file is edited in place, and is never replaced or resized.
 7. If an update is cut short, running it again finishes it.
+
+## Other rules
+- A tag is a hexadecimal number of up to 64 bits, whatever its case and leading zeros.
+- Hours are one daily span, `HH:MM-HH:MM`. It may run past midnight or end at 24:00, but its two
+  times must differ. The updater only stores them.
+- In a list of changes, `#` starts a comment, and a tag may appear only once.
+- A bad line, an `add` of a tag that has other hours, or a `change` of a missing tag refuses the
+  whole list, removals included.
+- A change that's already made is passed over. Removing a missing tag also prints a warning.
+- Removals make room first, wherever they are in the list, and additions take it in their order.
+- A table that another program filled past our limit gets no new hours until enough tags go.
+- After a kill, a tag's true hours are those that the door finds. A stranded tag counts as missing.
+- A table with the wrong size or an unknown flag is refused, and `create` never replaces a file.
+- An update has the table to itself: other runs, even `show` and `find`, wait for it.
+- An update first writes one flag in each sector again, unchanged, even if it has nothing else to
+  do. That saves what an earlier run failed to sync. Those writes aren't listed or counted.
+- A removed tag's number stays in its inactive slot until the slot is used again.
