@@ -46,7 +46,8 @@ sync, and by a pause of 50 ms so that a search in progress ends before the next 
 A move or a change takes three rounds: write the record to an inactive slot, mark that slot active,
 and mark the old one removed. Most updates take a second or two. A completely full table can only
 change one tag's hours at a time, so changing all 510 tags in 512 slots takes over three minutes.
-Half a million tags in a million slots take about 15 seconds.
+Changing half a million tags in a million slots takes under 20 seconds. Each command holds the whole
+table in memory, which is about 50 MB for a million slots, besides the changes and their plan.
 
 ## The file
 The brief gives no format, so **check this one against your door**. Numbers are big-endian.

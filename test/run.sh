@@ -25,5 +25,14 @@ expect_exit 0 "$PROGRAM" show door.tab
 expect_exit 2 "$PROGRAM" show missing
 expect_text err 'no such file or folder'
 
+head -c 50 door.tab > cut.tab
+expect_exit 2 "$PROGRAM" tidy cut.tab
+expect_text err "its size doesn't match its header"
+
+# Reading this would wait forever.
+mkfifo pipe
+expect_exit 2 "$PROGRAM" show pipe
+expect_text err "it isn't a door's table"
+
 expect_exit 0 "$PROGRAM" --help
 expect_text out usage
