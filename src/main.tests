@@ -1,7 +1,7 @@
 // These tests run the real main on a simulated machine.
 import server/scenarios {
   CommandResult, check_all_or_nothing, check_concurrent, read_file_bytes, run_command,
-  set_disk_fault, write_file,
+  set_disk_fault, start_command, wait, write_file,
 }
 import ./samples { drawn, tag }
 
@@ -111,6 +111,64 @@ test "a dry run lists the writes that tidy then makes" with scenarios {
     expect run_command("tidy t --dry-run") == CommandResult { stdout: writes + summary }
     expect read_file_bytes("t") == layout.encode(drawn("x a0=7 a0=6 ."))
     expect run_command("tidy t") == CommandResult { stdout: summary }
+  })
+}
+
+test "a dry run of an update plans its changes, and makes none" with scenarios {
+  with_three_tags(() => {
+    before = read_file_bytes("t")
+    write_file(
+      "c",
+      "remove 2\nremove 9\nadd 4 09:00-12:00\nadd 5 09:00-12:00\nchange 1 08:00-20:00",
+    )
+    dry = run_command("update t c {each("--dry-run", "-n")}")
+    expect read_file_bytes("t") == before
+    expect dry.stdout.contains("write 00000004 09:00-12:00\n")
+    expect dry.stdout.contains("write 00000001 08:00-20:00\n")
+
+    real = run_command("update t c")
+    expect real.stdout.starts_with("1 added, 1 changed, 1 removed")
+    expect dry.stdout.ends_with(real.stdout)
+    expect dry.exit_code == 1 and dry.stderr == real.stderr
+  })
+}
+
+// Runs a command on the table "t", and returns how many milliseconds each state of it lasted. The
+// first state is the one that it starts in, and the last ends when the command does.
+fn time_states(arguments: Str) -> List<Int> {
+  var lasted: List<Int> = [0], state = read_file_bytes("t")
+  command = start_command(arguments)
+  while command.exit_code() is none {
+    if read_file_bytes("t") != state {
+      state = read_file_bytes("t")
+      lasted.push(0)
+    }
+
+    wait(1ms)
+    lasted[lasted.size - 1] += 1
+  }
+
+  expect command.exit_code() == 0
+  lasted
+}
+
+table Pause | option: Str    | ms: Int {
+  usual     | ""             | 50
+  shorter   | "--pause 20ms" | 20
+  longer    | "--pause 1.2s" | 1200
+}
+
+test "the table rests for the whole pause before and after each round" with scenarios {
+  with_table("x a0=7 . .", () => {
+    command = each("tidy t", "update t none")
+    write_file("none", "")
+    disk_time = time_states("{command} --pause 0s")
+
+    pause = each(Pause.all)
+    write_file("t", layout.encode(drawn("x a0=7 . .")))
+    lasted = time_states("{command} {pause.option}")
+    expect lasted.size == 5 and lasted[1..] == disk_time[1..].map(ms => ms + pause.ms)
+    expect lasted[0] >= pause.ms  // A run that was just killed may have written this state.
   })
 }
 
