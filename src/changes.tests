@@ -17,6 +17,74 @@ test "names the line that has a mistake" {
   expect parse("remove 0a\nadd A 07:00-22:00") fails BadLine { number: 2, mistake: :repeated }
 }
 
+test "a comment can't swallow the lines of a file whose lines end in CR alone" {
+  expect parse("# March\rremove 1\r") fails BadLine { number: 1, mistake: :lone_return }
+  expect parse("\nremove 1  # lost\rremove 2") fails BadLine { number: 2, mistake: :lone_return }
+  expect parse("remove 1  # lost\r\r\nremove 2\r").size == 2
+}
+
+// One line of a list, and the ways in which it may be written.
+data Line {
+  number: u64,
+  verb: Verb,
+  from: Minute,
+  until: Minute,
+  is_upper_case: Bool,
+  has_zeros: Bool,
+  has_tabs: Bool,
+  ending: Ending,
+}
+
+type Verb = add | change | remove
+type Minute = Int where 0 <= it < 24 * 60
+
+table Ending   | text: Str {
+  plain        | "\n"
+  windows      | "\r\n"
+  comment      | "# remove 1 # Åsa\n"
+  blank_lines  | " \n\n\t\n"
+  comment_line | "\n  # add 2 07:00-22:00\n"
+}
+
+fn Line.text(self) -> Text {
+  clock = [@from, @until].map(time => "{(time / 60).zero_pad(2)}:{(time % 60).zero_pad(2)}")
+  digits = @number.hex(if @has_zeros { 20 } else { 1 })
+  var words: List<Text> = [@verb.name, if @is_upper_case { digits.upper_ascii() } else { digits }]
+  if @verb is not :remove { words.push(clock.join("-")) }
+  words.join(if @has_tabs { "\t " } else { " " }) + @ending.text
+}
+
+test "every line is read, in order, or the first bad one is named" (lines: List<Line>) {
+  var text = "", expected = List<(Tag, Change)>()
+  for line in lines {
+    number = text.count("\n") + 1
+    text.add(line.text())
+    if line.verb is not :remove and line.from == line.until {
+      expect parse(text) fails BadLine { number: number, mistake: :bad_hours }
+      return
+    }
+
+    if expected.any(((earlier, _)) => earlier.number == line.number) {
+      expect parse(text) fails BadLine { number: number, mistake: :repeated }
+      return
+    }
+
+    span = Hours { from: u16(line.from), until: u16(line.until) }
+    expected.push(
+      (
+        Tag { number: line.number },
+        match line.verb {
+          :add => Change.add(span)
+          :change => :change(span)
+          :remove => :remove
+        },
+      )
+    )
+  }
+
+  expect parse(text).map((each_tag, change) => (each_tag, change)) == expected
+}
+
 test "a later removal makes room, and the first additions get it" {
   expect admit(drawn("a0=7 a1=7 . . ."), asked("+a2=7 +a3=7 +a4=7 ~a1=8 -a0", 5))
     == Admission { accepted: asked("+a2=7 +a3=7 ~a1=8 -a0", 5), no_room: [tag("a4", 5)] }
