@@ -9,6 +9,9 @@ pub type Changes = Map<Tag, Change>
 
 // What the door should answer once the change is made.
 pub fn Change.hours(self) -> Hours? {
+  claim (result is none) == (self is :remove)
+  claim if result is some(hours) { self == :add(hours) or self == :change(hours) }
+
   match self {
     :add(hours) | :change(hours) => hours
     :remove => none
@@ -66,6 +69,23 @@ pub data Admission {
   no_room: List<Tag> = [],
 }
 
+// How many more tags the table would hold once the accepted changes are made. It's negative if the
+// table is overfilled.
+pub spec fn room_after(slots: Slots, accepted: Changes) -> Int {
+  staying = door.records(slots).count(record => accepted.get(record.tag) is not some(:remove))
+  slots.size - 2 - staying - accepted.values().count(change => change is :add(_))
+}
+
+pub spec fn has_conflict(slots: Slots, changes: Changes) -> Bool {
+  any tag, change in changes {
+    match change {
+      :add(hours) => door.answer(slots, tag) is some(current) and current != hours
+      :change(_) => door.answer(slots, tag) is none
+      :remove => false
+    }
+  }
+}
+
 // Decides which changes to make. One that the table already shows is passed over, so the same
 // changes can be given again after a kill. Removals make room first, and additions then take it in
 // their order.
@@ -79,13 +99,71 @@ pub fn admit(slots: Slots, changes: Changes) -> Admission {
     }
   }
 
+  claim fails == has_conflict(slots, changes)
+
+  // An accepted change was asked for, is still to be made, and fits.
   claim if succeeds {
-    every tag, change in result.accepted { changes.get(tag) == change }
+    every tag, change in result.accepted {
+      changes.get(tag) == change
+        and door.answer(slots, tag) != change.hours()
+        and (change is :remove or room_after(slots, result.accepted) >= 0)
+    }
+  }
+
+  // A tag is only named if its change is left unmade, and wouldn't fit beside the accepted ones.
+  claim if succeeds {
+    every tag in result.no_room {
+      changes.get(tag) is some(change)
+        and change is not :remove
+        and door.answer(slots, tag) != change.hours()
+        and not result.accepted.has(tag)
+        and room_after(slots, result.accepted) < if change is :add(_) { 1 } else { 0 }
+    }
+  }
+
+  // No addition gets in ahead of an earlier one.
+  claim if succeeds {
+    every later, tag in changes.keys() {
+      if result.accepted.get(tag) is some(:add(_)) {
+        every earlier in 0..later { not result.no_room.has(changes.keys()[earlier]) }
+      }
+    }
   }
 
   staying = door.records(slots).count(record => changes.get(record.tag) is not some(:remove))
   var room = slots.size - reserved_slots - staying, admission = Admission {}
   for tag, change in changes {
+    invariant room
+      == slots.size - 2 - staying - admission.accepted.values().count(each => each is :add(_))
+    invariant every other, made in admission.accepted {
+      changes.get(other) == made
+        and not _rest.has(other)
+        and door.answer(slots, other) != made.hours()
+        and (made is :remove or room >= 0)
+    }
+
+    invariant every other in admission.no_room {
+      changes.get(other) is some(unmade)
+        and unmade is not :remove
+        and not _rest.has(other)
+        and door.answer(slots, other) != unmade.hours()
+        and not admission.accepted.has(other)
+        and room < if unmade is :add(_) { 1 } else { 0 }
+    }
+
+    invariant every other, asked in changes {
+      _rest.has(other)
+        or door.answer(slots, other) == asked.hours()
+        or admission.accepted.get(other) == asked
+        or (admission.no_room.has(other) and asked is not :remove)
+    }
+
+    invariant every later, other in changes.keys() {
+      if admission.accepted.get(other) is some(:add(_)) {
+        every earlier in 0..later { not admission.no_room.has(changes.keys()[earlier]) }
+      }
+    }
+
     current = door.find(slots, tag)
     if current == change.hours() { continue }
     if change is :add(_) and current is not none { fail Conflict.already_there(tag) }
@@ -106,5 +184,10 @@ pub fn admit(slots: Slots, changes: Changes) -> Admission {
     if change is :add(_) { room -= 1 }
   }
 
+  proof count_same(
+    door.records(slots),
+    record => changes.get(record.tag) is not some(:remove),
+    record => admission.accepted.get(record.tag) is not some(:remove),
+  )
   admission
 }

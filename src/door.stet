@@ -63,6 +63,10 @@ pub fn locate(slots: Slots, tag: Tag) -> Size? {
     none => answer(slots, tag) is none
   }
 
+  claim if result is some(found) {
+    slots[found].flag is :active and slots[found].record.tag == tag
+  }
+
   var at = start(tag, slots.size)
   for step in 0..slots.size {
     invariant answer(slots, tag) == scan(slots, tag, at, slots.size - step)
@@ -111,8 +115,29 @@ pub fn hidden(slots: Slots) -> List<Size> {
 
 // The records that the door can find, one for each tag, in the order of their slots.
 pub fn records(slots: Slots) -> List<Record> {
+  claim every record in result { answer(slots, record.tag) == record.hours }
+  claim every tag: Tag {
+    answer(slots, tag) is none or any record in result { record.tag == tag }
+  }
+
+  claim result.all_distinct(record => record.tag)
+
   var found = List<Record>()
   for at, slot in slots {
+    invariant every record in found {
+      answer(slots, record.tag) == record.hours
+        and locate(slots, record.tag) is some(place)
+        and place < at
+    }
+
+    invariant every tag: Tag {
+      if locate(slots, tag) is some(place) and place < at {
+        any record in found { record.tag == tag }
+      }
+    }
+
+    invariant found.all_distinct(record => record.tag)
+
     if slot.flag is :active and locate(slots, slot.record.tag) == at { found.push(slot.record) }
   }
 
