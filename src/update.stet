@@ -1,14 +1,32 @@
 // An update from start to end: what fits, a plan for it, and the writes.
 import ./changes { Changes }
-import ./door { Slots, Tag }
+import ./door { Slots, Tag, answer }
 import ./plan { Plan }
 import ./planner
+import ./safety { wanted }
 import ./table_file
 
 pub data Outcome { plan: Plan, no_room: List<Tag> }
 
+// Whether `after` is what an update should make of `before`, if it names `no_room` as not fitting.
+pub spec fn is_right(before: Slots, asked: Changes, after: Slots, no_room: [Tag]) -> Bool {
+  (every tag: Tag {
+    answer(after, tag)
+      == if no_room.has(tag) { answer(before, tag) } else { wanted(before, asked, tag) }
+  })
+    and (every tag in no_room {
+      answer(before, tag) != wanted(before, asked, tag) and match asked.get(tag) {
+        some(:add(_)) => door.records(after).size >= after.size - 2
+        some(:change(_)) => door.records(after).size > after.size - 2
+        some(:remove) | none => false
+      }
+    })
+}
+
 fn prepare(slots: Slots, asked: Changes) -> Outcome {
+  claim fails == changes.has_conflict(slots, asked)
   claim if succeeds { result.plan.before == slots }
+  claim if succeeds { is_right(slots, asked, result.plan.after, result.no_room) }
 
   // Every change is made or reported, and a removal is always made.
   claim if succeeds {
@@ -23,9 +41,15 @@ fn prepare(slots: Slots, asked: Changes) -> Outcome {
     every tag, change in result.plan.changes { asked.get(tag) == change }
   }
 
+  // No addition takes the two reserved slots.
+  claim if succeeds and (any _, change in result.plan.changes { change is :add(_) }) {
+    door.records(result.plan.after).size <= slots.size - 2
+  }
+
   admission = changes.admit(slots, asked)
   approved = plan.approve(slots, admission.accepted, planner.propose(slots, admission.accepted))
     else panic("the planner proposed unsafe writes, so none were made")
+  proof room_is_counted_right(slots, admission.accepted, approved.after)
   Outcome { plan: approved, no_room: admission.no_room }
 }
 
@@ -41,4 +65,36 @@ pub fn perform(path: Path, asked: Changes, pause: Duration) -> Outcome {
   outcome = prepare(editor.slots, asked)
   editor.carry_out(outcome.plan, pause)
   outcome
+}
+
+// The room that `admit` works out beforehand is the room that the finished table has.
+proof fn room_is_counted_right(before: Slots, accepted: Changes, after: Slots) {
+  require every tag: Tag { answer(after, tag) == wanted(before, accepted, tag) }
+  require every tag, change in accepted {
+    change is :remove or (change is :add(_)) == (answer(before, tag) is none)
+  }
+
+  claim changes.room_after(before, accepted) == before.size - 2 - door.records(after).size
+
+  staying = door.records(before)
+    .filter(record => accepted.get(record.tag) is not some(:remove))
+    .map(record => record.tag)
+  added = accepted.entry_list().filter(entry => entry.value is :add(_)).map(entry => entry.key)
+  found = door.records(after).map(record => record.tag)
+  prove staying.all_distinct(tag => tag)
+  prove added.all_distinct(tag => tag)
+  prove every tag in staying {
+    answer(before, tag) is not none and answer(after, tag) is not none
+  }
+
+  prove every tag in added {
+    answer(before, tag) is none and answer(after, tag) is not none
+  }
+
+  prove (staying + added).all_distinct(tag => tag)
+  prove every tag in staying + added { found.has(tag) }
+  prove every tag in found { staying.has(tag) or added.has(tag) }
+  pigeonhole(staying + added, tag => tag, found)
+  pigeonhole(found, tag => tag, staying + added)
+  prove added.size == accepted.values().count(change => change is :add(_))
 }
