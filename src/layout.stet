@@ -24,6 +24,34 @@ pub Damage is Shown {
   }
 }
 
+// These three say what README.md does, without the constants and helpers that the code uses.
+pub spec fn is_table(bytes: [u8]) -> Bool {
+  bytes.size >= 32
+    and bytes[..8] == "DOORTAB1".bytes
+    and bytes.size == 16 + 16 * Int(bytes.load_be32(8))
+    and every at in 0..bytes.size / 16 - 1 { bytes[16 + 16 * at] <= 2 }
+}
+
+pub spec fn slot_in(bytes: [u8], at: Int) -> Slot {
+  from = 16 + 16 * at
+  if at < 0 or from + 16 > bytes.size { return door.blank }
+  flag: Flag = match bytes[from] {
+    0 => :empty
+    1 => :active
+    else => :removed
+  }
+
+  hours = Hours { from: bytes.load_be16(from + 4), until: bytes.load_be16(from + 6) }
+  Slot { flag, record: Record { tag: Tag { number: bytes.load_be64(from + 8) }, hours } }
+}
+
+// Whether the door reads these slots from a file of these bytes.
+pub spec fn spells(bytes: [u8], slots: [Slot]) -> Bool {
+  is_table(bytes)
+    and bytes.size == 16 + 16 * slots.size
+    and every at in 0..slots.size { slots[at] == slot_in(bytes, at) }
+}
+
 table flag_byte(flag: Flag) -> u8 {
   :empty   => 0
   :active  => 1
@@ -54,10 +82,19 @@ fn decode_slot(bytes: [u8]) -> Slot? {
 }
 
 pub fn encode(slots: Slots) -> List<u8> {
+  claim spells(result, slots)
+
   var bytes = copy magic.bytes
   bytes.put_be32(u32(slots.size))
   bytes.put_be32(0)
-  for slot in slots {
+  for at, slot in slots {
+    invariant bytes.size == 16 + 16 * at
+      and bytes[..8] == magic.bytes
+      and bytes.load_be32(8) == slots.size
+    invariant every done in 0..at {
+      bytes[16 + 16 * done] <= 2 and slots[done] == slot_in(bytes, done)
+    }
+
     bytes.push(flag_byte(slot.flag))
     bytes.extend(record_bytes(slot.record))
   }
@@ -66,12 +103,19 @@ pub fn encode(slots: Slots) -> List<u8> {
 }
 
 pub fn decode(bytes: [u8]) -> Slots {
+  claim succeeds == is_table(bytes)
+  claim if succeeds { spells(bytes, result) }
+
   if bytes.size < header_bytes or not bytes.starts_with(magic) { fail Damage.not_a_table }
   size = Int(bytes.load_be32(magic.size))
   if size == 0 or bytes.size != header_bytes + size * slot_bytes { fail Damage.wrong_size }
 
   var slots = List.filled(size, door.blank)
   for at in 0..size {
+    invariant every done in 0..at {
+      bytes[16 + 16 * done] <= 2 and slots[done] == slot_in(bytes, done)
+    }
+
     from = header_bytes + at * slot_bytes
     slots[at] = decode_slot(bytes[from..from + slot_bytes]) else fail Damage.unknown_flag(at)
   }
