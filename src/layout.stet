@@ -126,7 +126,27 @@ pub fn decode(bytes: [u8]) -> Slots {
 // Bytes to write, and where in the file they go.
 pub data Patch { offset: Int, bytes: List<u8> }
 
+pub spec fn offset_of(at: Int, write: Write) -> Int {
+  if write is :flag(_) { 16 + 16 * at } else { 17 + 16 * at }
+}
+
+pub spec fn bytes_of(write: Write) -> [u8] {
+  claim result.size == if write is :flag(_) { 1 } else { 15 }
+
+  match write {
+    :flag(:empty) => [0]
+    :flag(:active) => [1]
+    :flag(:removed) => [2]
+    :record(record) => [0, 0, 0]
+      + big_endian_bytes(record.hours.from, 2)
+      + big_endian_bytes(record.hours.until, 2)
+      + big_endian_bytes(Int(record.tag.number), 8)
+  }
+}
+
 pub fn patch(at: Size, write: Write) -> Patch {
+  claim result.offset == offset_of(at, write) and result.bytes == bytes_of(write)
+
   // A flag is written alone, and a record touches no flag and no other slot.
   claim match write {
     :flag(_) => result.offset == 16 + 16 * at and result.bytes.size == 1
