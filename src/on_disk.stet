@@ -70,7 +70,10 @@ pub spec fn is_safe_for(plan: Plan, file: [u8]) -> Bool {
 }
 
 pub proof fn a_plan_is_safe_for_its_file(plan: Plan, file: [u8]) {
+  about is_safe_for(plan, file)
+
   require spells(file, plan.before)
+
   claim is_safe_for(plan, file)
 
   rounds_land(plan, file, plan.rounds.size)

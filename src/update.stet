@@ -1,10 +1,12 @@
 // An update from start to end: what fits, a plan for it, and the writes.
+import io
 import ./changes { Changes }
 import ./door { Slots, Tag, answer }
+import ./on_disk
 import ./plan { Plan }
 import ./planner
 import ./safety { wanted }
-import ./table_file
+import ./table_file { was_read }
 
 pub data Outcome { plan: Plan, no_room: List<Tag> }
 
@@ -53,14 +55,46 @@ fn prepare(slots: Slots, asked: Changes) -> Outcome {
   Outcome { plan: approved, no_room: admission.no_room }
 }
 
+// Whether this is the right outcome for the table that was read, and its plan makes only changes
+// that were asked for.
+pub spec fn is_for(outcome: Outcome, path: Path, asked: Changes) -> Bool {
+  was_read(path, outcome.plan.before)
+    and is_right(outcome.plan.before, asked, outcome.plan.after, outcome.no_room)
+    and every tag, change in outcome.plan.changes { asked.get(tag) == change }
+}
+
 // Only needs permission to read the table.
 pub fn preview(path: Path, asked: Changes) -> Outcome {
   claim never uses table_file.Editor.carry_out
+  claim never uses files except [table_file.read]
+  claim if succeeds { is_for(result, path, asked) }
 
   prepare(table_file.read(path), asked)
 }
 
 pub fn perform(path: Path, asked: Changes, pause: Duration) -> Outcome {
+  claim never uses files except [table_file.open_to_edit, table_file.Editor.carry_out]
+
+  // A plan is only carried out on the bytes that it's safe for, and with the whole pause.
+  claim before table_file.Editor.carry_out(editor, approved, wait) {
+    editor.name() == path.display()
+      and wait == pause
+      and was_read(path, approved.before)
+      and (every io.File.read_all(_, _) returned bytes { on_disk.is_safe_for(approved, bytes) })
+      and every tag, change in approved.changes { asked.get(tag) == change }
+  }
+
+  // The outcome is that of the one plan that was carried out, to its end.
+  claim table_file.Editor.carry_out.calls.size <= 1
+  claim if succeeds {
+    is_for(result, path, asked) and any table_file.Editor.carry_out(_, approved, _) returned _ {
+      identical(approved, result.plan)
+    }
+  }
+
+  // Any other failure comes before the first write.
+  claim fails table_file.CutShort or succeeds or io.File.write_at never called
+
   editor = table_file.open_to_edit(path)
   outcome = prepare(editor.slots, asked)
   editor.carry_out(outcome.plan, pause)
