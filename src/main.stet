@@ -2,7 +2,7 @@
 import cli
 import io
 import ./changes { Changes }
-import ./door
+import ./door { Tag }
 import ./layout
 import ./notation { hours_text, tag_text }
 import ./report
@@ -17,6 +17,25 @@ claim never uses files except [
   table_file.open_to_edit,
   table_file.Editor.carry_out,
 ]
+
+// An update gets the table, the changes and the pause that the command line gave, and a dry run
+// writes nothing.
+claim before update.perform(table, asked, pause) {
+  any cli.read<Options>(_, _, _, _, _) returned options {
+    is_asked_by(options.command, table, asked) and match options.command {
+      :update(_, _, given) | :tidy(_, given) => pause == given.pause and not given.dry_run
+      else => false
+    }
+  }
+}
+
+claim before update.preview(table, asked) {
+  any cli.read<Options>(_, _, _, _, _) returned options {
+    is_asked_by(options.command, table, asked)
+  }
+}
+
+claim never uses table_file.Editor.carry_out except [update.perform]
 
 // Edits a laundry door's table of key tags while the door is using it.
 data Options { command: Command }
@@ -37,6 +56,9 @@ data Update {
   pause: Duration = 50ms,  // the wait after each round, which has to outlast a search by the door
 }
 
+// README.md and NOTES.md promise this.
+claim Update { dry_run: false }.pause == 50ms
+
 Options is cli.Cli { command as "COMMAND" }
 Create is cli.Cli { slots as "--slots N" }
 Update is cli.Cli { dry_run as "-n --dry-run" }
@@ -55,8 +77,35 @@ fn read_changes(file: cli.FileOrDash) -> Changes {
   changes.parse(io.reader_or_stdin(file.path()).read_all().utf8_lossy())
 }
 
+spec fn is_asked_by(command: Command, path: Path, asked: Changes) -> Bool {
+  match command {
+    :update(table, file, _) => path == table.path()
+      and any read_changes(source) returned listed { source == file and identical(listed, asked) }
+    :tidy(table, _) => path == table.path() and asked.is_empty()
+    else => false
+  }
+}
+
+// Whether the exit code and standard error name the tags that didn't fit, and no others.
+spec fn is_reported(outcome: update.Outcome, exit: Exit) -> Bool {
+  exit == (if outcome.no_room.is_empty() { Exit.done } else { :left_out })
+    and (every tag in outcome.no_room {
+      any report_no_room(named) returned _ { named == tag }
+    })
+    and every report_no_room(named) returned _ { outcome.no_room.has(named) }
+}
+
+fn report_no_room(tag: Tag) { Log.line("doortable: {tag_text(tag)} won't fit") }
+
 fn update_table(table: Path, asked: Changes, options: Update) -> Exit {
   claim if options.dry_run { update.perform never called }
+  claim if succeeds {
+    if options.dry_run {
+      any update.preview(_, _) returned outcome { is_reported(outcome, result) }
+    } else {
+      any update.perform(_, _, _) returned outcome { is_reported(outcome, result) }
+    }
+  }
 
   outcome = if options.dry_run {
     update.preview(table, asked)
@@ -71,7 +120,16 @@ fn update_table(table: Path, asked: Changes, options: Update) -> Exit {
     }
   }
 
-  for tag in outcome.no_room { Log.line("doortable: {tag_text(tag)} won't fit") }
+  for at, tag in outcome.no_room {
+    invariant every done in outcome.no_room[..at] {
+      any report_no_room(named) returned _ { named == done }
+    }
+
+    invariant every report_no_room(named) returned _ { outcome.no_room.has(named) }
+
+    report_no_room(tag)
+  }
+
   if options.dry_run {
     for line in report.writes(outcome.plan) { Console.print(line) }
   }
@@ -115,6 +173,10 @@ fn run(command: Command) -> Exit {
 fn stop(exit: Exit, message: LogLine) -> u8 { io.report(exit.code, "doortable: {message}") }
 
 fn main() -> u8 {
+  // Exit code 2 means that no table was edited, and 0 or 1 that no update was cut short.
+  claim result != 2 or table_file.Editor.carry_out never called
+  claim result >= 2 or table_file.Editor.carry_out never failed
+
   options = cli.read<Options>("doortable") catch e { return cli.report(e) }
   exit = run(options.command) catch e {
     return match e {

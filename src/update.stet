@@ -93,7 +93,7 @@ pub fn perform(path: Path, asked: Changes, pause: Duration) -> Outcome {
   }
 
   // Any other failure comes before the first write.
-  claim fails table_file.CutShort or succeeds or io.File.write_at never called
+  claim fails table_file.CutShort or succeeds or table_file.Editor.carry_out never called
 
   editor = table_file.open_to_edit(path)
   outcome = prepare(editor.slots, asked)
