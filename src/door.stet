@@ -29,6 +29,9 @@ pub fn start(tag: Tag, size: Size) -> Size {
   require size > 0
   claim result < size
 
+  // This is README.md's formula. Every claim about a search relies on it.
+  claim result == i128(tag.number) * 0x9e37_79b9_7f4a_7c15 % (1 << 64) / (1 << 32) % size
+
   Int((tag.number *% 0x9e37_79b9_7f4a_7c15) >> 32) % size
 }
 

@@ -49,11 +49,19 @@ pub spec fn may_hold(file: [u8], round: Round, seen: [u8]) -> Bool {
   }
 }
 
+// Whether each write stays within the file's slots. One past its end would make the file grow.
+pub spec fn fits(round: Round, file: [u8]) -> Bool {
+  every at, write in round {
+    16 <= offset_of(at, write) and offset_of(at, write) + bytes_of(write).size <= file.size
+  }
+}
+
 // Whether the file starts as the plan's first table, and ends as its last, and is at every moment
 // between them a table in which each tag finds its old hours or its new ones.
 pub spec fn is_safe_for(plan: Plan, file: [u8]) -> Bool {
   spells(file, plan.before)
     and spells(after_rounds(file, plan.rounds, plan.rounds.size), plan.after)
+    and (every round in plan.rounds { fits(round, file) })
     and every index, round in plan.rounds {
       every seen: List<u8> {
         if may_hold(after_rounds(file, plan.rounds, index), round, seen) {
@@ -77,6 +85,15 @@ pub proof fn a_plan_is_safe_for_its_file(plan: Plan, file: [u8]) {
   claim is_safe_for(plan, file)
 
   rounds_land(plan, file, plan.rounds.size)
+  prove every index, round in plan.rounds { fits(round, file) } by {
+    rounds_land(plan, file, index)
+    prove stage(plan.before, plan.rounds, index).size == plan.before.size by {
+      stage_keeps_size(plan.before, plan.rounds, index)
+    }
+
+    prove every at, _ in round { at < plan.before.size }
+  }
+
   prove every index, round in plan.rounds {
     every seen: List<u8> {
       if may_hold(after_rounds(file, plan.rounds, index), round, seen) {
@@ -158,4 +175,8 @@ proof fn a_torn_round_is_foreseen(file: [u8], before: Slots, round: Round, seen:
   claim every slots: Slots {
     if spells(seen, slots) { may_see(before, round, slots) }
   }
+}
+
+proof fn stage_keeps_size(before: Slots, all: [Round], count: Int) {
+  claim stage(before, all, count).size == before.size
 }

@@ -134,7 +134,7 @@ fn resaving_round(slots: Slots) -> Round {
 
 pub proof fn resaving_changes_no_byte(file: [u8], slots: Slots, round: Round, seen: [u8]) {
   require spells(file, slots), resaves(round, slots), on_disk.may_hold(file, round, seen)
-  claim seen == file
+  claim seen == file and on_disk.fits(round, file)
 }
 
 pub fn Editor.carry_out(take self, plan: Plan, pause: Duration) {
