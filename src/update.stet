@@ -5,7 +5,7 @@ import ./door { Slots, Tag, answer }
 import ./on_disk
 import ./plan { Plan }
 import ./planner
-import ./safety { wanted }
+import ./safety { answers_old_or_new, wanted }
 import ./table_file { was_read }
 
 pub data Outcome { plan: Plan, no_room: List<Tag> }
@@ -99,6 +99,19 @@ pub fn perform(path: Path, asked: Changes, pause: Duration) -> Outcome {
   outcome = prepare(editor.slots, asked)
   editor.carry_out(outcome.plan, pause)
   outcome
+}
+
+// Wherever an update was cut short, the same changes aren't refused the next time.
+pub proof fn a_second_run_is_not_refused(
+  before: Slots,
+  asked: Changes,
+  planned: Changes,
+  seen: Slots,
+) {
+  require not changes.has_conflict(before, asked)
+  require every tag, change in planned { asked.get(tag) == change }
+  require answers_old_or_new(before, planned, seen)
+  claim not changes.has_conflict(seen, asked)
 }
 
 // The room that `admit` works out beforehand is the room that the finished table has.
