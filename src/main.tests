@@ -1,6 +1,6 @@
 // These tests run the real main on a simulated machine.
 import server/scenarios {
-  CommandResult, check_all_or_nothing, check_concurrent, read_file_bytes, run_command,
+  CommandResult, check_all_or_nothing, check_concurrent, power_loss, read_file_bytes, run_command,
   set_disk_fault, start_command, wait, write_file,
 }
 import ./samples { drawn, tag }
@@ -208,5 +208,100 @@ test "two commands at once act as if one ran after the other" (
     write_file("four", "remove 1\nadd 4 09:00-12:00\nchange 2 08:00-20:00")
     write_file("five", "remove 1\nadd 5 09:00-12:00\nchange 2 06:00-20:00")
     check_concurrent(first.arguments, second.arguments)
+  })
+}
+
+// The model below is a plain list of tags and hours. It's written from README.md and NOTES.md.
+type Number = Int where 1 <= it <= 6
+type Hour = Int where 6 <= it <= 8
+type Wish = keep | remove | set(Hour)
+type Interruption = uninterrupted | killed(after_ms: u8) | power_cut(after_ms: u8)
+
+// A wish for each tag. The list of changes starts with the tag `first`.
+data Step { wishes: [Wish; 6], first: Number, interruption: Interruption }
+type Steps = List<Step> where it.size <= 5
+
+const model_capacity = 3
+
+type Model { hours: Map<Int, Int> = Map() }
+data Expected { changes: Text = "", missing: Text = "", no_room: Text = "", summary: Text = "" }
+
+fn Model.update(edit self, step: Step) -> Expected {
+  numbers = List.filled_by(6, index => (step.first + index - 1) % 6 + 1)
+  var expected = Expected {}, added = 0, changed = 0, removed = 0
+  for number in numbers.filter(number => step.wishes[number - 1] is :remove) {
+    if @hours.swap_remove(number) is none {
+      expected.missing.add("doortable: 0000000{number} wasn't in the table\n")
+    } else {
+      removed += 1
+    }
+  }
+
+  for number in numbers {
+    if step.wishes[number - 1] is :remove { expected.changes.add("remove {number}\n") }
+    :set(hour) = step.wishes[number - 1] else continue
+    verb = if @hours.has(number) { "change" } else { "add" }
+    expected.changes.add("{verb} {number} 0{hour}:00-22:00\n")
+    if not @hours.has(number) and @hours.size == model_capacity {
+      expected.no_room.add("doortable: 0000000{number} won't fit\n")
+      continue
+    }
+
+    if not @hours.has(number) { added += 1 } else if @hours[number] != hour { changed += 1 }
+    @hours[number] = hour
+  }
+
+  expected.summary = "{added} added, {changed} changed, {removed} removed, 0 hidden copies"
+  expected
+}
+
+fn Model.line(self, number: Int) -> Text {
+  hour = @hours.get(number) else return ""
+  "0000000{number} 0{hour}:00-22:00\n"
+}
+
+fn expect_old_or_new(before: Model, after: Model) {
+  shown = run_command("show t")
+  expect shown.exit_code == 0
+  for number in 1..=6 {
+    line = shown.stdout.lines()
+      .filter(line => line.starts_with("0000000{number}"))
+      .map(line => "{line}\n")
+      .join("")
+    expect line == before.line(number) or line == after.line(number)
+  }
+}
+
+test "updates agree with a plain list, even if they have to be run twice" (steps: Steps)
+    with scenarios {
+  scenarios.run(main, autostart: false, () => {
+    expect run_command("create t --slots {model_capacity + 2}") == CommandResult {}
+    var model = Model {}
+    for step in steps {
+      before = copy model
+      expected = model.update(step)
+      write_file("c", expected.changes)
+
+      if step.interruption is :killed(after_ms) | :power_cut(after_ms) {
+        command = start_command("update t c --pause 10ms")
+        wait(Duration.from_ms(after_ms))
+        if step.interruption is :killed(_) { command.signal(:kill) } else { power_loss() }
+        expect_old_or_new(before, model)
+      }
+
+      result = run_command("update t c")
+      expect result.exit_code == if expected.no_room.is_empty() { 0 } else { 1 }
+      if step.interruption is :uninterrupted {
+        expect result.stderr == expected.missing + expected.no_room
+        expect result.stdout.starts_with(expected.summary)
+      } else {
+        // The first run may have removed tags, which this one then warns about.
+        expect result.stderr.lines().filter(line => not line.ends_with("wasn't in the table"))
+          == expected.no_room.lines()
+      }
+
+      expect run_command("show t")
+        == CommandResult { stdout: List.filled_by(6, index => model.line(index + 1)).join("") }
+    }
   })
 }
