@@ -36,3 +36,20 @@ expect_text err "it isn't a door's table"
 
 expect_exit 0 "$PROGRAM" --help
 expect_text out usage
+
+# Runs a command that has to take at least $1 milliseconds on the real clock.
+expect_slow() {
+  least_ms=$1
+  shift
+  began=$(date +%s%N)
+  expect_exit 0 "$@"
+  took_ms=$((($(date +%s%N) - began) / 1000000))
+  [ "$took_ms" -ge "$least_ms" ] || { echo "$*: took only $took_ms ms"; exit 1; }
+}
+
+# Adding a tag to an empty table takes two rounds, and so does removing it. Each has a pause after
+# it, and one comes before them.
+echo 'add 1 07:00-22:00' > add
+expect_slow 150 "$PROGRAM" update door.tab add
+echo 'remove 1' > remove
+expect_slow 900 "$PROGRAM" update door.tab remove --pause 300ms
