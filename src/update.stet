@@ -140,6 +140,14 @@ proof fn room_is_counted_right(before: Slots, accepted: Changes, after: Slots) {
 
   prove (staying + added).all_distinct(tag => tag)
   prove every tag in staying + added { found.has(tag) }
+
+  // The solver needs these three to see where each tag of the finished table comes from.
+  prove every tag in found { answer(after, tag) is not none }
+  prove every tag, change in accepted { change is not :add(_) or added.has(tag) }
+  prove every tag: Tag {
+    answer(before, tag) is none or accepted.get(tag) is some(:remove) or staying.has(tag)
+  }
+
   prove every tag in found { staying.has(tag) or added.has(tag) }
   pigeonhole(staying + added, tag => tag, found)
   pigeonhole(found, tag => tag, staying + added)
