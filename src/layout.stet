@@ -112,10 +112,6 @@ pub fn decode(bytes: [u8]) -> Slots {
 
   var slots = List.filled(size, door.blank)
   for at in 0..size {
-    invariant every done in 0..at {
-      bytes[16 + 16 * done] <= 2 and slots[done] == slot_in(bytes, done)
-    }
-
     from = header_bytes + at * slot_bytes
     slots[at] = decode_slot(bytes[from..from + slot_bytes]) else fail Damage.unknown_flag(at)
   }

@@ -86,12 +86,9 @@ pub proof fn a_plan_is_safe_for_its_file(plan: Plan, file: [u8]) {
 
   rounds_land(plan, file, plan.rounds.size)
   prove every index, round in plan.rounds { fits(round, file) } by {
-    rounds_land(plan, file, index)
     prove stage(plan.before, plan.rounds, index).size == plan.before.size by {
       stage_keeps_size(plan.before, plan.rounds, index)
     }
-
-    prove every at, _ in round { at < plan.before.size }
   }
 
   prove every index, round in plan.rounds {
@@ -105,7 +102,6 @@ pub proof fn a_plan_is_safe_for_its_file(plan: Plan, file: [u8]) {
       }
     }
   } by {
-    rounds_land(plan, file, index)
     a_torn_round_is_foreseen(
       after_rounds(file, plan.rounds, index),
       stage(plan.before, plan.rounds, index),

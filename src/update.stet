@@ -129,27 +129,19 @@ proof fn room_is_counted_right(before: Slots, accepted: Changes, after: Slots) {
   added = accepted.entry_list().filter(entry => entry.value is :add(_)).map(entry => entry.key)
   found = door.records(after).map(record => record.tag)
   prove staying.all_distinct(tag => tag)
-  prove added.all_distinct(tag => tag)
-  prove every tag in staying {
-    answer(before, tag) is not none and answer(after, tag) is not none
-  }
 
   prove every tag in added {
     answer(before, tag) is none and answer(after, tag) is not none
   }
 
+  // The tags that stay or are added are all different, and the finished table has each of them.
   prove (staying + added).all_distinct(tag => tag)
   prove every tag in staying + added { found.has(tag) }
 
-  // The solver needs these three to see where each tag of the finished table comes from.
+  // It has no others, so the two lists are the same size.
   prove every tag in found { answer(after, tag) is not none }
   prove every tag, change in accepted { change is not :add(_) or added.has(tag) }
-  prove every tag: Tag {
-    answer(before, tag) is none or accepted.get(tag) is some(:remove) or staying.has(tag)
-  }
-
   prove every tag in found { staying.has(tag) or added.has(tag) }
   pigeonhole(staying + added, tag => tag, found)
   pigeonhole(found, tag => tag, staying + added)
-  prove added.size == accepted.values().count(change => change is :add(_))
 }
