@@ -211,6 +211,19 @@ test "two commands at once act as if one ran after the other" (
   })
 }
 
+test "show and a dry run wait for an update that's under way" with scenarios {
+  with_three_tags(() => {
+    write_file("c", "remove 1\nremove 2\nchange 3 08:00-20:00")
+    _ = start_command("update t c")
+    wait(each(20ms, 120ms))
+    if each(true, false) {
+      expect run_command("show t") == CommandResult { stdout: "00000003 08:00-20:00\n" }
+    } else {
+      expect run_command("update t c --dry-run").stdout.ends_with("\n0 writes in 0 rounds\n")
+    }
+  })
+}
+
 // The model below is a plain list of tags and hours. It's written from README.md and NOTES.md.
 type Number = Int where 1 <= it <= 6
 type Hour = Int where 6 <= it <= 8
