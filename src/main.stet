@@ -77,6 +77,7 @@ fn read_changes(file: cli.FileOrDash) -> Changes {
   changes.parse(io.reader_or_stdin(file.path()).read_all().utf8_lossy())
 }
 
+// Whether the command names this table, and these are the changes that were read from its list.
 spec fn is_asked_by(command: Command, path: Path, asked: Changes) -> Bool {
   match command {
     :update(table, file, _) => path == table.path()
@@ -95,7 +96,11 @@ spec fn is_reported(outcome: update.Outcome, exit: Exit) -> Bool {
     and every report_no_room(named) returned _ { outcome.no_room.has(named) }
 }
 
-fn report_no_room(tag: Tag) { Log.line("doortable: {tag_text(tag)} won't fit") }
+fn report_no_room(tag: Tag) {
+  claim Log.line called
+
+  Log.line("doortable: {tag_text(tag)} won't fit")
+}
 
 fn update_table(table: Path, asked: Changes, options: Update) -> Exit {
   claim if options.dry_run { update.perform never called }
