@@ -62,27 +62,54 @@ starts at slot `((tag * 0x9e3779b97f4a7c15 mod 2^64) >> 32) mod slots`, and goes
 at the end. It stops at an empty slot, at an active one with that tag, or after reading them all.
 
 ## What's proved
-Each plan is checked before its first write, and a plan that failed would stop the program. It's
-proved that if the check passes, then whichever of a round's writes have landed, and whatever a
-half-written record holds:
+**The plan.** The planner isn't proved. Each plan is checked at run time, before its first write, and
+one that failed would stop the program with exit code 101. It's proved that if the check passes, then
+whichever of a round's writes have landed, and whatever a half-written record holds:
 - Every tag finds its old hours or its new ones, where a tag that's added or removed has none on one
   side. So no search is cut off, and no older duplicate is uncovered.
 - No record is written while its slot is active, and the last empty slot is never filled.
 - In the end every change is made or listed as not fitting, every removal is made, and no other
   tag's hours have changed.
 
-It's also proved that the rounds are written in order, each synced before the next and none after a
-failure, that a dry run carries out no plan, that a slot's bytes read back, and that no damaged
-table crashes the decoder.
+**What fits.**
+- A tag that's listed as not fitting is left as it was, and its change was still to be made. For an
+  addition, the finished table has at most two slots to spare, and for new hours, fewer than two.
+- No addition takes those two slots, or gets in ahead of an earlier one.
+- A list conflicts with the table exactly when it adds a tag that has other hours, or changes a
+  missing one. A list that didn't conflict still doesn't after its update is cut short.
+
+**The file.**
+- A file is accepted exactly when it has the layout above, whatever is in place of the zeros, and is
+  read as that says. The starting slot follows the formula above, and `create` saves an empty table.
+- Laid over the bytes that were read, the plan's writes give a file that holds the plan's last table.
+  At each moment before that, with any of a round's writes lost or any record torn, the file is a
+  table in which every tag finds its old hours or its new ones, and that keeps an empty slot if it
+  had one. No write touches the header or goes past the end.
+- An update locks and reads the file, and writes one flag in each sector again, unchanged. Then it
+  makes exactly the plan's writes, round by round. Each round is synced and then followed by the
+  whole pause, and nothing follows a failure. Nothing else edits, replaces or resizes a table.
+
+**The command.**
+- An update is given the table, the changes and the pause that were read from the command line. The
+  pause is 50 ms by default. A dry run is given the same table and changes, and writes nothing.
+- An update that finishes logs a line for each tag that didn't fit. What it says is only tested.
+- After exit code 2 no table has been edited, and an update that was cut short never gives 0 or 1.
+- No damaged table crashes the decoder.
 
 ## What's only tested
 - That the planner always finds a plan that passes, and leaves the table tidy. The tests try all
   tables of four slots over six kinds of slot, and random ones after kills.
-- Which tags fit, the reading of changes, the messages, and two runs at once.
-- That the right bytes reach the file, with a power cut or a disk error at each write and sync.
-- The starting slot and the pauses, by a separate door that searches while the built program runs
-  and is killed.
+- That a second run ends with the same tags and hours as an unbroken one, and that a record which a
+  kill left half written never becomes active, even where the door wouldn't find it.
+- Reading the options and the list of changes, the wording of all output, what `show` and `find`
+  print, and the other exit codes. The whole program is compared with a plain list of tags.
+- That the locks keep two runs apart.
+- What the system does with the writes, syncs and pauses. A simulated disk has a power cut or an
+  error at each write and sync, and a separate door searches while the built program runs and is
+  killed.
 
-It's assumed that the door reads the file afresh for each search, that a search takes less than the
-pause, that no other program writes the table, and that a power cut doesn't harm bytes that weren't
-being written.
+## What's assumed
+- The door reads the file afresh for each search, and a search takes less than the pause.
+- No other program writes the table.
+- A write changes only its own bytes, even in a power cut, and a single byte changes at once. What
+  has been synced stays. src/on_disk.stet has this model of the disk.
