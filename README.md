@@ -62,9 +62,9 @@ starts at slot `((tag * 0x9e3779b97f4a7c15 mod 2^64) >> 32) mod slots`, and goes
 at the end. It stops at an empty slot, at an active one with that tag, or after reading them all.
 
 ## What's proved
-**The plan.** The planner isn't proved. Each plan is checked at run time, before its first write, and
-one that failed would stop the program with exit code 101. It's proved that if the check passes, then
-whichever of a round's writes have landed, and whatever a half-written record holds:
+**The plan.** The planner isn't proved. Each plan is checked at run time, before its first write,
+and one that failed would stop the program with exit code 101. It's proved that if the check passes,
+then whichever of a round's writes have landed, and whatever a half-written record holds:
 - Every tag finds its old hours or its new ones, where a tag that's added or removed has none on one
   side. So no search is cut off, and no older duplicate is uncovered.
 - No record is written while its slot is active, and the last empty slot is never filled.
@@ -81,7 +81,7 @@ whichever of a round's writes have landed, and whatever a half-written record ho
 **The file.**
 - A file is accepted exactly when it has the layout above, whatever is in place of the zeros, and is
   read as that says. The starting slot follows the formula above, and `create` saves an empty table.
-- Laid over the bytes that were read, the plan's writes give a file that holds the plan's last table.
+- Laid over the bytes that were read, the plan's writes give a file that holds its last table.
   At each moment before that, with any of a round's writes lost or any record torn, the file is a
   table in which every tag finds its old hours or its new ones, and that keeps an empty slot if it
   had one. No write touches the header or goes past the end.

@@ -134,8 +134,10 @@ proof fn room_is_counted_right(before: Slots, accepted: Changes, after: Slots) {
     answer(before, tag) is none and answer(after, tag) is not none
   }
 
-  // The tags that stay or are added are all different, and the finished table has each of them.
+  // The tags that stay or are added are all different.
   prove (staying + added).all_distinct(tag => tag)
+
+  // The finished table has each of them.
   prove every tag in staying + added { found.has(tag) }
 
   // It has no others, so the two lists are the same size.
