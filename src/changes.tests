@@ -23,6 +23,10 @@ test "a comment can't swallow the lines of a file whose lines end in CR alone" {
   expect parse("remove 1  # lost\r\r\nremove 2\r").size == 2
 }
 
+test "a comment can't swallow the line after a word processor's soft break" {
+  expect parse("# lost\u{2028}remove 1\n") fails BadLine { number: 1, .. }
+}
+
 // One line of a list, and the ways in which it may be written.
 data Line {
   number: u64,
