@@ -27,6 +27,21 @@ test "a comment can't swallow the line after a word processor's soft break" {
   expect parse("# lost\u{2028}remove 1\n") fails BadLine { number: 1, .. }
 }
 
+test "a comment may hold any character but one that starts a new line" {
+  for code in 0..=0x10_ffff {
+    char = Char.of(u32(code)) else continue
+    text = "# lost{char}remove 1"
+    if char == '\n' {
+      expect parse(text).size == 1
+    } else if char != '\t' and char.is_space() and char.is_unsafe_to_print() {
+      // This is all the white space that doesn't just move to the right.
+      expect parse(text) fails BadLine { number: 1, .. }
+    } else {
+      expect parse(text).is_empty()
+    }
+  }
+}
+
 // One line of a list, and the ways in which it may be written.
 data Line {
   number: u64,
