@@ -24,7 +24,8 @@
 - Hours are one daily span, `HH:MM-HH:MM`. It may run past midnight or end at 24:00, but its two
   times must differ. The updater only stores them.
 - In a list of changes, `#` starts a comment, and a tag may appear only once.
-- Lines end in LF or CR LF. A CR within one is refused, since a comment could hide changes.
+- Lines end in LF or CR LF. Any other line break within one, such as a CR or a word processor's soft
+  break, is refused, since a comment could hide changes.
 - A bad line, an `add` of a tag that has other hours, or a `change` of a missing tag refuses the
   whole list, removals included.
 - A change that's already made is passed over. Removing a missing tag also prints a warning.

@@ -23,7 +23,7 @@ pub table Mistake | message: LogLine {
   bad_tag         | "expected a tag's hexadecimal number, such as 04a1b2c3"
   bad_hours       | "expected two different times, such as 07:00-22:00"
   repeated        | "an earlier line has the same tag"
-  lone_return     | "expected lines that end in LF or CR LF, and not in CR alone"
+  other_break     | "expected lines that end in LF or CR LF, and no other kind of line break"
 }
 
 pub data BadLine { number: Int, mistake: Mistake }
@@ -33,9 +33,14 @@ pub type Conflict = already_there(Tag) | not_there(Tag)
 
 fn parse_hours(text: Str) -> Hours { notation.parse_hours(text) else fail Mistake.bad_hours }
 
+// Unicode's line breaks besides LF: CR, VT, FF, NEL, and the line and paragraph separators.
+fn is_other_break(char: Char) -> Bool {
+  char is '\r' | '\u{b}' | '\u{c}' | '\u{85}' | '\u{2028}' | '\u{2029}'
+}
+
 fn parse_line(edit changes: Changes, line: Str) {
-  // An editor shows what follows a CR as another line, which a comment would swallow unnoticed.
-  if line.trim_end().has('\r') { fail Mistake.lone_return }
+  // An editor may show what follows as another line, which a comment would swallow unnoticed.
+  if line.trim().chars.any(is_other_break) { fail Mistake.other_break }
   (uncommented, _) = line.cut('#')
   words = uncommented.words().list()
   change: Change = match words {

@@ -18,13 +18,17 @@ test "names the line that has a mistake" {
 }
 
 test "a comment can't swallow the lines of a file whose lines end in CR alone" {
-  expect parse("# March\rremove 1\r") fails BadLine { number: 1, mistake: :lone_return }
-  expect parse("\nremove 1  # lost\rremove 2") fails BadLine { number: 2, mistake: :lone_return }
+  expect parse("# March\rremove 1\r") fails BadLine { number: 1, mistake: :other_break }
+  expect parse("\nremove 1  # lost\rremove 2") fails BadLine { number: 2, mistake: :other_break }
   expect parse("remove 1  # lost\r\r\nremove 2\r").size == 2
 }
 
 test "a comment can't swallow the line after a word processor's soft break" {
   expect parse("# lost\u{2028}remove 1\n") fails BadLine { number: 1, .. }
+}
+
+test "a page break or a CR at either end of a line hides nothing, and is allowed" {
+  expect parse("\u{c}remove 1  # lost\u{c}\n\rremove 2").size == 2
 }
 
 test "a comment may hold any character but one that starts a new line" {
