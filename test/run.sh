@@ -37,6 +37,12 @@ expect_text err "it isn't a door's table"
 expect_exit 0 "$PROGRAM" --help
 expect_text out usage
 
+# The update is done, even if there's no room for its summary.
+expect_exit 0 "$PROGRAM" create logged.tab --slots 5
+expect_exit 0 sh -c 'echo "add 1 07:00-22:00" | "$PROGRAM" update logged.tab - > /dev/full'
+expect_text err 'the summary was lost'
+expect_exit 0 "$PROGRAM" find logged.tab 1
+
 # Runs a command that has to take at least $1 milliseconds on the real clock.
 expect_slow() {
   least_ms=$1
