@@ -36,4 +36,5 @@
 - An update has the table to itself: other runs, even `show` and `find`, wait for it.
 - An update first writes one flag in each sector again, unchanged, even if it has nothing else to
   do. That saves what an earlier run failed to sync. Those writes aren't listed or counted.
+- An update that can't print its summary warns of that, and keeps its exit code of 0 or 1.
 - A removed tag's number stays in its inactive slot until the slot is used again.

@@ -30,6 +30,7 @@ kill, run the same update again. A table holds two tags fewer than it has slots.
 | 1 | The tags named on standard error won't fit, and the rest is done. For `find`, no such tag |
 | 2 | Refused, with nothing changed |
 | 3 | The disk failed partway. The table still works, and a second run finishes the job |
+| 101 | `show`, `find` or a dry run couldn't print, or the program found a bug in itself |
 
 If someone has already replaced the file, restart the door once, since it still has the old one.
 

@@ -102,6 +102,14 @@ fn report_no_room(tag: Tag) {
   Log.line("doortable: {tag_text(tag)} won't fit")
 }
 
+// The table has changed by now, and the exit code has to say so. If Console.print lost its output,
+// the program would exit with another.
+fn report_finished(outcome: update.Outcome) {
+  io.write_stdout(report.summary(outcome.plan).join("\n") + "\n") catch e {
+    Log.line("doortable: the update is finished, but the summary was lost: {e}")
+  }
+}
+
 fn update_table(table: Path, asked: Changes, options: Update) -> Exit {
   claim if options.dry_run { update.perform never called }
   claim if succeeds {
@@ -137,9 +145,11 @@ fn update_table(table: Path, asked: Changes, options: Update) -> Exit {
 
   if options.dry_run {
     for line in report.writes(outcome.plan) { Console.print(line) }
+    for line in report.summary(outcome.plan) { Console.print(line) }
+  } else {
+    report_finished(outcome)
   }
 
-  for line in report.summary(outcome.plan) { Console.print(line) }
   if outcome.no_room.is_empty() { :done } else { :left_out }
 }
 
