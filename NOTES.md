@@ -11,7 +11,7 @@
 ## Rules that must always hold
 1. My tag keeps working. After every write, and after a kill or a power cut, a tag that stays finds
    its old hours or its new ones, whoever else is added, moved or removed.
-2. A half-written slot never opens the door.
+2. A half-written slot is never active, so it never opens the door.
 3. No hidden duplicate is ever uncovered, to let a removed tag in or bring back earlier hours.
 4. Every search ends, because the last empty slot is never filled.
 5. Nobody is left out silently. A finished update has made every change, or named the tag that

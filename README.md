@@ -68,7 +68,9 @@ and one that failed would stop the program with exit code 101. It's proved that 
 then whichever of a round's writes have landed, and whatever a half-written record holds:
 - Every tag finds its old hours or its new ones, where a tag that's added or removed has none on one
   side. So no search is cut off, and no older duplicate is uncovered.
-- No record is written while its slot is active, and the last empty slot is never filled.
+- No record is written while its slot is active. A slot is only made active once the same plan has
+  written its whole record, so one that a kill left half written never is.
+- The last empty slot is never filled.
 - In the end every change is made or listed as not fitting, every removal is made, and no other
   tag's hours have changed.
 
@@ -100,8 +102,7 @@ then whichever of a round's writes have landed, and whatever a half-written reco
 ## What's only tested
 - That the planner always finds a plan that passes, and leaves the table tidy. The tests try all
   tables of four slots over six kinds of slot, and random ones after kills.
-- That a second run ends with the same tags and hours as an unbroken one, and that a record which a
-  kill left half written never becomes active, even where the door wouldn't find it.
+- That a second run ends with the same tags and hours as an unbroken one.
 - Reading the options and the list of changes, the wording of all output, what `show` and `find`
   print, and the other exit codes. The whole program is compared with a plain list of tags.
 - That the locks keep two runs apart.

@@ -15,6 +15,11 @@ pub spec fn stage(before: Slots, all: [Round], count: Int) -> Slots {
   }
 }
 
+// Whether one of the first `count` rounds writes a record to the slot `at`.
+spec fn is_written(all: [Round], count: Int, at: Size) -> Bool {
+  any index, round in all { index < count and round.get(at) is some(:record(_)) }
+}
+
 pub type Plan {
   pub readonly before: Slots,
   pub readonly changes: Changes,
@@ -23,6 +28,12 @@ pub type Plan {
 }
   // No round writes an active record, or brings back an answer that an earlier round replaced.
   claim every index, round in @rounds { is_safe(stage(@before, @rounds, index), round, @changes) }
+  // Only the plan's own records are made active, since a kill may have left any other half written.
+  claim every index, round in @rounds {
+    every at, write in round {
+      write is not :flag(:active) or is_written(@rounds, index, at)
+    }
+  }
   // From the first write to the last, each tag finds its old hours or its new ones, and an empty
   // slot is left to end every search.
   claim every index, round in @rounds {
@@ -41,7 +52,7 @@ pub type Plan {
 pub fn approve(before: Slots, changes: Changes, take proposed: List<Round>) -> Plan? {
   claim if result is some(plan) { plan.before == before and identical(plan.changes, changes) }
 
-  var slots: Slots = copy before
+  var slots: Slots = copy before, written = Set<Size>()
   for index, round in proposed {
     invariant slots == stage(before, proposed, index)
     invariant answers_old_or_new(before, changes, slots)
@@ -57,6 +68,18 @@ pub fn approve(before: Slots, changes: Changes, take proposed: List<Round>) -> P
             and (has_empty_slot(seen) or not has_empty_slot(before))
         }
       }
+    }
+
+    invariant every at in written { is_written(proposed, index, at) }
+    invariant every done in 0..index {
+      every at, write in proposed[done] {
+        write is not :flag(:active) or is_written(proposed, done, at)
+      }
+    }
+
+    if round.any((at, write) => write is :flag(:active) and not written.has(at)) { return none }
+    for at, write in round {
+      if write is :record(_) { written.add(at) }
     }
 
     if not safety.check(slots, round, changes) { return none }

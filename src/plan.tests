@@ -17,3 +17,10 @@ test "a plan has to be in a safe order, and has to finish the job" {
   expect not approves([record, activate])
   expect not approves([])
 }
+
+test "a leftover record is never made active, even where the door wouldn't find it" {
+  var slots = drawn(". a0=7 . .")
+  slots[1].flag = each(door.Flag.empty, door.Flag.removed)
+  activate: Round = Map.of_pairs([(1, Write.flag(:active))])
+  expect approve(slots, Map(), [activate]) is none
+}
