@@ -96,7 +96,8 @@ then whichever of a round's writes have landed, and whatever a half-written reco
 - An update is given the table, the changes and the pause that were read from the command line. The
   pause is 50 ms by default. A dry run is given the same table and changes, and writes nothing.
 - An update that finishes logs a line for each tag that didn't fit. What it says is only tested.
-- After exit code 2 no table has been edited, and an update that was cut short never gives 0 or 1.
+- An update only exits with 0 or 1 once it's finished, and then with 0 exactly when every tag fitted.
+  After exit code 2 no table has been edited.
 - No damaged table crashes the decoder.
 
 ## What's only tested

@@ -187,10 +187,22 @@ fn run(command: Command) -> Exit {
 
 fn stop(exit: Exit, message: LogLine) -> u8 { io.report(exit.code, "doortable: {message}") }
 
+spec fn is_real_update(command: Command) -> Bool {
+  match command {
+    :update(_, _, options) | :tidy(_, options) => not options.dry_run
+    else => false
+  }
+}
+
 fn main() -> u8 {
   // Exit code 2 means that no table was edited, and 0 or 1 that no update was cut short.
   claim result != 2 or table_file.Editor.carry_out never called
   claim result >= 2 or table_file.Editor.carry_out never failed
+
+  // An update only gives 0 or 1 once it has been made, and then 0 means that every tag fitted.
+  claim result >= 2
+    or not (any cli.read<Options>(_, _, _, _, _) returned given { is_real_update(given.command) })
+    or any update.perform(_, _, _) returned outcome { outcome.no_room.is_empty() == (result == 0) }
 
   options = cli.read<Options>("doortable") catch e { return cli.report(e) }
   exit = run(options.command) catch e {
