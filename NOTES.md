@@ -3,10 +3,20 @@
 ## Open questions
 - **What is the real door's file format?** SPEC.md gives no layout, starting-slot formula or flag
   values, so this project chose them, and README.md has them. Compare them with the door before you
-  use this on it. The plans rely on a flag that means "skip this slot and go on".
+  use this on it. The plans rely on a flag that means "skip this slot and go on". A moved
+  tag gets zeros in its slot's three unused bytes, whatever they held.
 - **How long can one of the door's searches take?** The door takes no lock, so a very slow search
   could miss a tag that moves behind it. We take 50 ms as the longest, and `--pause` changes that.
 - **What does the door do if no slot is empty?** It might scan forever, so we never fill the last.
+- **Should a stranded tag be named, or brought back?** An update drops it, and only counts it as a
+  hidden copy. If the door's starting slots aren't ours, that would drop most of the working tags.
+- **Should removing a missing tag fail?** It warns and exits with 0, so that a second run succeeds.
+  But then a mistyped number leaves a lost tag working.
+- **Must a list end with a line ending?** It needn't, so one that's cut off inside `remove 12`
+  removes tag 1. Requiring it would refuse some lists that are written by hand.
+- **Who may read the table?** `create` follows the umask, since the door may run as another user.
+  Any reader can copy the tags' numbers, or hold the lock and so keep an update waiting forever.
+- **Is there a largest table?** We set no limit, so a huge `--slots` or file runs out of memory.
 
 ## Rules that must always hold
 1. My tag keeps working. After every write, and after a kill or a power cut, a tag that stays finds
@@ -33,6 +43,7 @@
 - A table that another program filled past our limit gets no new hours until enough tags go.
 - After a kill, a tag's true hours are those that the door finds. A stranded tag counts as missing.
 - A table with the wrong size or an unknown flag is refused, and `create` never replaces a file.
+- If the disk fails as `create` ends, it exits with 2, but may leave the new, empty table behind.
 - An update has the table to itself: other runs, even `show` and `find`, wait for it.
 - An update first writes one flag in each sector again, unchanged, even if it has nothing else to
   do. That saves what an earlier run failed to sync. Those writes aren't listed or counted.

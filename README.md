@@ -46,9 +46,11 @@ sync, and by a pause of 50 ms so that a search in progress ends before the next 
 
 A move or a change takes three rounds: write the record to an inactive slot, mark that slot active,
 and mark the old one removed. Most updates take a second or two. A completely full table can only
-change one tag's hours at a time, so changing all 510 tags in 512 slots takes over three minutes.
-Changing half a million tags in a million slots takes under 20 seconds. Each command holds the whole
-table in memory, which is about 50 MB for a million slots, besides the changes and their plan.
+change one tag's hours at a time, so changing all 510 tags in 512 slots takes over three minutes,
+and all 4,094 in 4,096 about half an hour. Other runs wait meanwhile, so **give a table twice as
+many slots as tags**. Then changing 510 takes about a second, and half a million under 20 seconds.
+Each command holds the whole table in memory, which is about 50 MB for a million slots, besides the
+changes and their plan.
 
 ## The file
 The brief gives no format, so **check this one against your door**. Numbers are big-endian.
@@ -96,8 +98,8 @@ then whichever of a round's writes have landed, and whatever a half-written reco
 - An update is given the table, the changes and the pause that were read from the command line. The
   pause is 50 ms by default. A dry run is given the same table and changes, and writes nothing.
 - An update that finishes logs a line for each tag that didn't fit. What it says is only tested.
-- An update only exits with 0 or 1 once it's finished, and then with 0 exactly when every tag fitted.
-  After exit code 2 no table has been edited.
+- An update only gives exit code 0 or 1 once it's finished, and then 0 exactly when every tag
+  fitted. After exit code 2 no table has been edited.
 - No damaged table crashes the decoder.
 
 ## What's only tested
@@ -106,6 +108,7 @@ then whichever of a round's writes have landed, and whatever a half-written reco
 - That a second run ends with the same tags and hours as an unbroken one.
 - Reading the options and the list of changes, the wording of all output, what `show` and `find`
   print, and the other exit codes. The whole program is compared with a plain list of tags.
+- That an update keeps its exit code when its output is lost.
 - That the locks keep two runs apart.
 - What the system does with the writes, syncs and pauses. A simulated disk has a power cut or an
   error at each write and sync, and a separate door searches while the built program runs and is
@@ -113,6 +116,9 @@ then whichever of a round's writes have landed, and whatever a half-written reco
 
 ## What's assumed
 - The door reads the file afresh for each search, and a search takes less than the pause.
-- No other program writes the table.
+- No other program writes or replaces the table during an update, which could then lose tags and
+  still exit with 0. One that writes it can take its turn by running under `flock door.tab`.
+- What an update has read doesn't change before its first sync. After an earlier sync has failed,
+  Linux could drop the unsaved bytes from its cache in that time.
 - A write changes only its own bytes, even in a power cut, and a single byte changes at once. What
   has been synced stays. src/on_disk.stet has this model of the disk.
