@@ -3,6 +3,7 @@ import server/scenarios {
   CommandResult, check_all_or_nothing, check_concurrent, power_loss, read_file_bytes, run_command,
   set_disk_fault, start_command, wait, write_file,
 }
+import ./door { Hours, Record, Slot, Slots }
 import ./samples { drawn, tag }
 
 // Runs a test's commands on a machine where the file "t" is the table in the drawing.
@@ -83,6 +84,25 @@ test "a mistake anywhere in the changes stops all of them" with scenarios {
       == refusal("can't use that file: it isn't a door's table")
     expect run_command("update missing three") == refusal(`"missing": no such file or folder`)
     expect read_file_bytes("t") == before and read_file_bytes("missing") is none
+  })
+}
+
+fn active(number: u64, from_hour: u16, until_hour: u16) -> Slot {
+  hours = Hours { from: from_hour * 60, until: until_hour * 60 }
+  Slot { flag: :active, record: Record { tag: Tag { number }, hours } }
+}
+
+test "a list that's cut off inside `remove 12` doesn't remove tag 1" with scenarios {
+  var slots: Slots = List.filled(8, door.blank)
+  slots[1] = active(0x1, 6, 22)
+  slots[2] = active(0x12, 10, 18)
+  scenarios.run(main, autostart: false, files: [("t", layout.encode(slots))], () => {
+    cut_off = refusal("line 2: the list may be cut off, since its last line needs a line ending")
+    write_file("c", "# lost\nremove 1")
+    expect run_command("update t c") == cut_off
+    expect run_command("update t - --dry-run", input: "remove 12\n# and ano") == cut_off
+    expect run_command("show t")
+      == CommandResult { stdout: "00000001 06:00-22:00\n00000012 10:00-18:00\n" }
   })
 }
 
