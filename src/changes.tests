@@ -108,6 +108,30 @@ test "every line is read, in order, or the first bad one is named" (lines: List<
   expect parse(text).map((each_tag, change) => (each_tag, change)) == expected
 }
 
+test "wherever a list is cut, it's refused or asks for just what its first lines did" (
+  lines: List<Line>,
+) {
+  var text = "", whole = List<(Tag, Change)>()
+  for line in lines.first_items(4) {
+    // A list that has a mistake is refused, cut or not.
+    listed = parse(text + line.text()) catch _ { continue }
+    whole = listed.map((each_tag, change) => (each_tag, change))
+    text.add(line.text())
+  }
+
+  var line_number = 1
+  for at, last in text.bytes {
+    cut = text.bytes[..at + 1].utf8_lossy()
+    if last == '\n' {
+      left = parse(cut).map((each_tag, change) => (each_tag, change))
+      expect left == whole.first_items(left.size)
+      line_number += 1
+    } else {
+      expect parse(cut) fails BadLine { number: line_number, .. }
+    }
+  }
+}
+
 test "a later removal makes room, and the first additions get it" {
   expect admit(drawn("a0=7 a1=7 . . ."), asked("+a2=7 +a3=7 +a4=7 ~a1=8 -a0", 5))
     == Admission { accepted: asked("+a2=7 +a3=7 ~a1=8 -a0", 5), no_room: [tag("a4", 5)] }

@@ -73,6 +73,12 @@ table Exit  | code: u8 {
 type NotATag { text: Text }
 
 fn read_changes(file: cli.FileOrDash) -> Changes {
+  // No changes come from a list that stops partway through a line.
+  claim if succeeds {
+    io.Reader.read_all.calls.size == 1
+      and every io.Reader.read_all(_, _) returned bytes { bytes.is_empty() or bytes.last() == '\n' }
+  }
+
   // Bytes that aren't UTF-8 are harmless in a comment, and are refused anywhere else.
   changes.parse(io.reader_or_stdin(file.path()).read_all().utf8_lossy())
 }
