@@ -12,8 +12,6 @@
   hidden copy. If the door's starting slots aren't ours, that would drop most of the working tags.
 - **Should removing a missing tag fail?** It warns and exits with 0, so that a second run succeeds.
   But then a mistyped number leaves a lost tag working.
-- **Must a list end with a line ending?** It needn't, so one that's cut off inside `remove 12`
-  removes tag 1. Requiring it would refuse some lists that are written by hand.
 - **Who may read the table?** `create` follows the umask, since the door may run as another user.
   Any reader can copy the tags' numbers, or hold the lock and so keep an update waiting forever.
 - **Is there a largest table?** We set no limit, so a huge `--slots` or file runs out of memory.
@@ -28,6 +26,7 @@
    didn't fit.
 6. The door sees the update: the file is edited in place, and is never replaced or resized.
 7. If an update is cut short, running it again finishes it.
+8. A list that stops partway through a line changes nothing.
 
 ## Other rules
 - A tag is a hexadecimal number of up to 64 bits, whatever its case and leading zeros.

@@ -24,6 +24,10 @@ Every update also cleans up duplicates and shortens scans, and `doortable tidy d
 that. Both take `--dry-run`, which lists the writes without making them, and `--pause TIME`. After a
 kill, run the same update again. A table holds two tags fewer than it has slots.
 
+A list that isn't empty has to end in LF, even after a comment. Otherwise it may have been cut off,
+so it's refused. **A list that's cut exactly between two lines can't be told from a whole one**, and
+the changes that are left in it are made.
+
 | Exit code | Meaning |
 |-|-|
 | 0 | Done, and on the disk |
@@ -97,6 +101,7 @@ then whichever of a round's writes have landed, and whatever a half-written reco
 **The command.**
 - An update is given the table, the changes and the pause that were read from the command line. The
   pause is 50 ms by default. A dry run is given the same table and changes, and writes nothing.
+- Changes are only taken from a list that's empty or ends in LF.
 - An update that finishes logs a line for each tag that didn't fit. What it says is only tested.
 - An update only gives exit code 0 or 1 once it's finished, and then 0 exactly when every tag
   fitted. After exit code 2 no table has been edited.

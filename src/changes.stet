@@ -24,6 +24,7 @@ pub table Mistake | message: LogLine {
   bad_hours       | "expected two different times, such as 07:00-22:00"
   repeated        | "an earlier line has the same tag"
   other_break     | "expected lines that end in LF or CR LF, and no other kind of line break"
+  cut_off         | "the list may be cut off, since its last line needs a line ending"
 }
 
 pub data BadLine { number: Int, mistake: Mistake }
@@ -56,7 +57,14 @@ fn parse_line(edit changes: Changes, line: Str) {
   changes[tag] = change
 }
 
-pub fn parse(text: Str) -> Changes {
+pub fn parse(bytes: [u8]) -> Changes {
+  // What's left of a line can be another valid one, as `remove 1` is of `remove 12`.
+  if bytes.last() is some(last) and last != '\n' {
+    fail BadLine { number: bytes.count(byte => byte == '\n') + 1, mistake: :cut_off }
+  }
+
+  // Bytes that aren't UTF-8 are harmless in a comment, and are refused anywhere else.
+  text = bytes.utf8_lossy()
   var changes = Map<Tag, Change>()
   for index, line in text.lines() {
     parse_line(edit changes, line) catch mistake { fail BadLine { number: index + 1, mistake } }

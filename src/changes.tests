@@ -1,7 +1,7 @@
 import ./samples { asked, drawn, hours, tag }
 
 test "reads each kind of change, and skips comments and blank lines" {
-  text = "# March\r\nadd 0A 07:00-22:00  # Åsa\n\n change\tb 08:00-22:00\nremove c"
+  text = "# March\r\nadd 0A 07:00-22:00  # Åsa\n\n change\tb 08:00-22:00\nremove c\n"
   expect parse(text) == Map.of_pairs([
     (Tag { number: 10 }, Change.add(hours(7))),
     (Tag { number: 11 }, Change.change(hours(8))),
@@ -10,17 +10,25 @@ test "reads each kind of change, and skips comments and blank lines" {
 }
 
 test "names the line that has a mistake" {
-  expect parse("\nadd 1") fails BadLine { number: 2, mistake: :bad_form }
-  expect parse("remove 1 2") fails BadLine { number: 1, mistake: :bad_form }
-  expect parse("remove key") fails BadLine { number: 1, mistake: :bad_tag }
-  expect parse("change 1 7-22") fails BadLine { number: 1, mistake: :bad_hours }
-  expect parse("remove 0a\nadd A 07:00-22:00") fails BadLine { number: 2, mistake: :repeated }
+  expect parse("\nadd 1\n") fails BadLine { number: 2, mistake: :bad_form }
+  expect parse("remove 1 2\n") fails BadLine { number: 1, mistake: :bad_form }
+  expect parse("remove key\n") fails BadLine { number: 1, mistake: :bad_tag }
+  expect parse("change 1 7-22\n") fails BadLine { number: 1, mistake: :bad_hours }
+  expect parse("remove 0a\nadd A 07:00-22:00\n") fails BadLine { number: 2, mistake: :repeated }
+}
+
+test "a last line needs its LF, whatever it holds, but a list may be empty" {
+  last = each("remove 2", "remove 2\r", "remo", "# lost", "  ", "\r", "\u{2028}")
+  expect parse("remove 1\n{last}") fails BadLine { number: 2, mistake: :cut_off }
+  expect parse("\u{feff}") fails BadLine { number: 1, mistake: :cut_off }
+  expect parse("").is_empty()
 }
 
 test "a comment can't swallow the lines of a file whose lines end in CR alone" {
-  expect parse("# March\rremove 1\r") fails BadLine { number: 1, mistake: :other_break }
-  expect parse("\nremove 1  # lost\rremove 2") fails BadLine { number: 2, mistake: :other_break }
-  expect parse("remove 1  # lost\r\r\nremove 2\r").size == 2
+  expect parse("# March\rremove 1\r") fails BadLine { number: 1, mistake: :cut_off }
+  expect parse("# March\rremove 1\r\n") fails BadLine { number: 1, mistake: :other_break }
+  expect parse("\nremove 1  # lost\rremove 2\n") fails BadLine { number: 2, mistake: :other_break }
+  expect parse("remove 1  # lost\r\r\nremove 2\r\n").size == 2
 }
 
 test "a comment can't swallow the line after a word processor's soft break" {
@@ -28,13 +36,13 @@ test "a comment can't swallow the line after a word processor's soft break" {
 }
 
 test "a page break or a CR at either end of a line hides nothing, and is allowed" {
-  expect parse("\u{c}remove 1  # lost\u{c}\n\rremove 2").size == 2
+  expect parse("\u{c}remove 1  # lost\u{c}\n\rremove 2\n").size == 2
 }
 
 test "a comment may hold any character but one that starts a new line" {
   for code in 0..=0x10_ffff {
     char = Char.of(u32(code)) else continue
-    text = "# lost{char}remove 1"
+    text = "# lost{char}remove 1\n"
     if char == '\n' {
       expect parse(text).size == 1
     } else if char != '\t' and char.is_space() and char.is_unsafe_to_print() {
@@ -121,7 +129,7 @@ test "wherever a list is cut, it's refused or asks for just what its first lines
 
   var line_number = 1
   for at, last in text.bytes {
-    cut = text.bytes[..at + 1].utf8_lossy()
+    cut = text.bytes[..at + 1]
     if last == '\n' {
       left = parse(cut).map((each_tag, change) => (each_tag, change))
       expect left == whole.first_items(left.size)

@@ -79,8 +79,7 @@ fn read_changes(file: cli.FileOrDash) -> Changes {
       and every io.Reader.read_all(_, _) returned bytes { bytes.is_empty() or bytes.last() == '\n' }
   }
 
-  // Bytes that aren't UTF-8 are harmless in a comment, and are refused anywhere else.
-  changes.parse(io.reader_or_stdin(file.path()).read_all().utf8_lossy())
+  changes.parse(io.reader_or_stdin(file.path()).read_all())
 }
 
 // Whether the command names this table, and these are the changes that were read from its list.

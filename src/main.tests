@@ -74,11 +74,11 @@ test "update makes the changes that fit, and reports the rest" with scenarios {
 test "a mistake anywhere in the changes stops all of them" with scenarios {
   with_three_tags(() => {
     before = read_file_bytes("t")
-    expect run_command("update t -", input: "remove 1\nadd 4 7-22")
+    expect run_command("update t -", input: "remove 1\nadd 4 7-22\n")
       == refusal("line 2: expected two different times, such as 07:00-22:00")
-    expect run_command("update t -", input: "remove 1\nadd 2 09:00-12:00")
+    expect run_command("update t -", input: "remove 1\nadd 2 09:00-12:00\n")
       == refusal("can't add 00000002: it's there already, with other hours")
-    expect run_command("update t -", input: "remove 1\nchange 4 09:00-12:00")
+    expect run_command("update t -", input: "remove 1\nchange 4 09:00-12:00\n")
       == refusal("can't change 00000004: it isn't in the table")
     expect run_command("update three three")
       == refusal("can't use that file: it isn't a door's table")
@@ -139,7 +139,7 @@ test "a dry run of an update plans its changes, and makes none" with scenarios {
     before = read_file_bytes("t")
     write_file(
       "c",
-      "remove 2\nremove 9\nadd 4 09:00-12:00\nadd 5 09:00-12:00\nchange 1 08:00-20:00",
+      "remove 2\nremove 9\nadd 4 09:00-12:00\nadd 5 09:00-12:00\nchange 1 08:00-20:00\n",
     )
     dry = run_command("update t c {each("--dry-run", "-n")}")
     expect read_file_bytes("t") == before
@@ -195,7 +195,7 @@ test "the table rests for the whole pause before and after each round" with scen
 test "a failing disk gives exit code 3" with scenarios {
   with_three_tags(() => {
     set_disk_fault(:error)
-    result = run_command("update t -", input: "remove 1")
+    result = run_command("update t -", input: "remove 1\n")
     expect result.exit_code == 3 and result.stderr.ends_with("run this again to finish\n")
   })
 }
@@ -207,7 +207,7 @@ table OneChange | line: Str {
 
 test "whatever fails, a tag has its old hours or its new ones" with scenarios {
   with_three_tags(() => {
-    write_file("c", each(OneChange.all).line)
+    write_file("c", "{each(OneChange.all).line}\n")
     check_all_or_nothing("update t c", reads: ["show t"], ignored_files: ["t"])
   })
 }
@@ -225,15 +225,15 @@ test "two commands at once act as if one ran after the other" (
   second: Concurrent,
 ) with scenarios {
   with_three_tags(() => {
-    write_file("four", "remove 1\nadd 4 09:00-12:00\nchange 2 08:00-20:00")
-    write_file("five", "remove 1\nadd 5 09:00-12:00\nchange 2 06:00-20:00")
+    write_file("four", "remove 1\nadd 4 09:00-12:00\nchange 2 08:00-20:00\n")
+    write_file("five", "remove 1\nadd 5 09:00-12:00\nchange 2 06:00-20:00\n")
     check_concurrent(first.arguments, second.arguments)
   })
 }
 
 test "show and a dry run wait for an update that's under way" with scenarios {
   with_three_tags(() => {
-    write_file("c", "remove 1\nremove 2\nchange 3 08:00-20:00")
+    write_file("c", "remove 1\nremove 2\nchange 3 08:00-20:00\n")
     _ = start_command("update t c")
     wait(each(20ms, 120ms))
     if each(true, false) {
