@@ -106,6 +106,25 @@ test "a list that's cut off inside `remove 12` doesn't remove tag 1" with scenar
   })
 }
 
+test "a stranded tag is named when it's dropped" with scenarios {
+  var slots: Slots = List.filled(8, door.blank)
+  slots[1] = active(0x1, 10, 18)
+  slots[4] = active(0x0a1b_2c3d, 6, 22)
+  scenarios.run(main, autostart: false, files: [("t", layout.encode(slots))], () => {
+    stderr = "doortable: 0a1b2c3d 06:00-22:00 was stranded\n"
+    writes = "round 1\n  slot 4: mark removed\nround 2\n  slot 4: mark empty\n"
+    summary = """
+      0 added, 0 changed, 0 removed, 1 hidden copy cleaned up
+      longest scan: 2 slots, was 2
+      2 writes in 2 rounds
+
+      """
+    expect run_command("tidy t --dry-run") == CommandResult { stdout: writes + summary, stderr }
+    expect run_command("update t -") == CommandResult { stdout: summary, stderr }
+    expect run_command("show t") == CommandResult { stdout: "00000001 10:00-18:00\n" }
+  })
+}
+
 test "a dry run lists the writes that tidy then makes" with scenarios {
   with_table("x a0=7 a0=6 .", () => {
     summary = """
