@@ -1,4 +1,5 @@
 // These tests run the real main on a simulated machine.
+import random
 import server/scenarios {
   CommandResult, check_all_or_nothing, check_concurrent, power_loss, read_file_bytes, run_command,
   set_disk_fault, start_command, wait, write_file,
@@ -260,6 +261,79 @@ test "show and a dry run wait for an update that's under way" with scenarios {
     } else {
       expect run_command("update t c --dry-run").stdout.ends_with("\n0 writes in 0 rounds\n")
     }
+  })
+}
+
+// The lines that name a table's stranded records. This has a search of its own, from README.md.
+fn stranded_lines(slots: Slots) -> Text {
+  var lines = ""
+  for slot in slots {
+    start = door.start(slot.record.tag, slots.size)
+    stop = (slots[start..] + slots[..start]).first_where(other => {
+      other.flag is :empty or (other.flag is :active and other.record.tag == slot.record.tag)
+    })
+
+    if slot.flag is :active and stop?.flag is not some(:active) {
+      shown = "{tag_text(slot.record.tag)} {hours_text(slot.record.hours)}"
+      lines.add("doortable: {shown} was stranded\n")
+    }
+  }
+
+  lines
+}
+
+fn slots_on_disk() -> Slots {
+  layout.decode(read_file_bytes("t") else panic("it's never removed"))
+}
+
+// A table with random flags and tags, which has stranded tags and spare copies.
+fn random_table(edit rng: random.Rng) -> Slots {
+  List.filled_by(3 + rng.below(8), _ => Slot {
+    ..active(u64(1 + rng.below(6)), u16(rng.below(9)), 22),
+    flag: [door.Flag.empty, :removed, :active, :active, :active][rng.below(5)],
+  })
+}
+
+// A list that doesn't conflict with the table.
+fn random_list(edit rng: random.Rng, slots: Slots) -> Text {
+  var list = ""
+  for number in 1..=6 {
+    verb = if door.find(slots, Tag { number: u64(number) }) is none { "add" } else { "change" }
+    match rng.below(3) {
+      0 => list.add("remove {number}\n")
+      1 => list.add("{verb} {number} 09:00-12:00\n")
+      else => {}
+    }
+  }
+
+  list
+}
+
+test "just the stranded records are named, in order, and before any is touched" (seed: Int)
+    with scenarios {
+  var rng = random.new(seed)
+  slots = random_table(edit rng)
+  list = random_list(edit rng, slots)
+  named = stranded_lines(slots)
+  scenarios.run(main, autostart: false, files: [("t", layout.encode(slots))], () => {
+    write_file("c", list)
+    write_file("conflict", list + "change 7 09:00-12:00\n")
+    expect run_command("update t conflict{each("", " --dry-run")}")
+      == refusal("can't change 00000007: it isn't in the table")
+    expect run_command("tidy t --dry-run").stderr == named
+    dry = run_command("update t c --dry-run")
+    expect dry.stderr.starts_with(named)
+    expect dry.stderr.count("stranded") == named.count("stranded")
+
+    // A kill could come at any of these moments.
+    command = start_command("update t c --pause 2ms")
+    while command.exit_code() is none {
+      expect slots_on_disk() == slots or command.stderr().starts_with(named)
+      wait(1ms)
+    }
+
+    expect command.stderr() == dry.stderr and command.exit_code() == dry.exit_code
+    expect stranded_lines(slots_on_disk()).is_empty()
   })
 }
 

@@ -1,7 +1,20 @@
 // What an update prints.
-import ./door
+import ./door { Record, Slots, answer }
 import ./notation { hours_text, tag_text }
 import ./plan { Plan }
+
+fn stranded_line(record: Record) -> LogLine {
+  "doortable: {tag_text(record.tag)} {hours_text(record.hours)} was stranded"
+}
+
+// Whether the log has a line for each active record whose tag the door can't find.
+pub spec fn has_named_stranded(slots: Slots) -> Bool {
+  every slot in slots {
+    if slot.flag is :active and answer(slots, slot.record.tag) is none {
+      any Log.line(line) returned _ { line == stranded_line(slot.record) }
+    }
+  }
+}
 
 // Every write, round by round.
 pub fn writes(plan: Plan) -> List<Text> {

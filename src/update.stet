@@ -5,6 +5,7 @@ import ./door { Slots, Tag, answer }
 import ./on_disk
 import ./plan { Plan }
 import ./planner
+import ./report
 import ./safety { answers_old_or_new, wanted }
 import ./table_file { was_read }
 
@@ -68,6 +69,7 @@ pub fn preview(path: Path, asked: Changes) -> Outcome {
   claim never uses table_file.Editor.carry_out
   claim never uses files except [table_file.read]
   claim if succeeds { is_for(result, path, asked) }
+  claim if succeeds { report.has_named_stranded(result.plan.before) }
 
   prepare(table_file.read(path), asked)
 }
@@ -82,6 +84,11 @@ pub fn perform(path: Path, asked: Changes, pause: Duration) -> Outcome {
       and was_read(path, approved.before)
       and (every io.File.read_all(_, _) returned bytes { on_disk.is_safe_for(approved, bytes) })
       and every tag, change in approved.changes { asked.get(tag) == change }
+  }
+
+  // No stranded tag is wiped before it has been named.
+  claim before table_file.Editor.carry_out(_, approved, _) {
+    report.has_named_stranded(approved.before)
   }
 
   // The outcome is that of the one plan that was carried out, to its end.

@@ -6,6 +6,7 @@ An update's exit code has to say what happened to the table, whatever became of 
 import itertools
 import os
 import signal
+import struct
 import subprocess
 from pathlib import Path
 
@@ -20,6 +21,10 @@ UPDATES = [
     ("update door.tab - --pause 0s", "change 2 08:00-20:00\nadd 3 07:00-22:00\n", 1),
     ("update door.tab - --pause 0s", "remove 1\nchange 9 08:00-20:00\n", 2),
 ]
+
+# A record for the first slot. Tag 5's search starts at the last one, which is empty, so each update
+# has a line to print before it writes.
+STRANDED = struct.pack(">B3xHHQ", 1, 360, 1320, 5)
 
 # These do nothing but print, so they have to fail if they can't.
 READERS = ["show door.tab", "find door.tab 1", "tidy door.tab --dry-run"]
@@ -49,7 +54,9 @@ def run(command, changes="", out="working", err="working"):
 def main():
     assert run("create door.tab --slots 4") == 0
     assert run("update door.tab -", "add 1 07:00-22:00\nadd 2 07:00-22:00\n") == 0
-    before = TABLE.read_bytes()
+    before = bytearray(TABLE.read_bytes())
+    before[16:32] = STRANDED
+    TABLE.write_bytes(before)
 
     for command, out, err in itertools.product(READERS, STREAMS, STREAMS):
         code = run(command, out=out, err=err)
