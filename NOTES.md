@@ -8,8 +8,6 @@
 - **How long can one of the door's searches take?** The door takes no lock, so a very slow search
   could miss a tag that moves behind it. We take 50 ms as the longest, and `--pause` changes that.
 - **What does the door do if no slot is empty?** It might scan forever, so we never fill the last.
-- **Should a stranded tag be named, or brought back?** An update drops it, and only counts it as a
-  hidden copy. If the door's starting slots aren't ours, that would drop most of the working tags.
 - **Should removing a missing tag fail?** It warns and exits with 0, so that a second run succeeds.
   But then a mistyped number leaves a lost tag working.
 - **Who may read the table?** `create` follows the umask, since the door may run as another user.
@@ -27,6 +25,7 @@
 6. The door sees the update: the file is edited in place, and is never replaced or resized.
 7. If an update is cut short, running it again finishes it.
 8. A list that stops partway through a line changes nothing.
+9. No stranded tag is wiped before it has been named, unless standard error can't be written.
 
 ## Other rules
 - A tag is a hexadecimal number of up to 64 bits, whatever its case and leading zeros.
@@ -41,6 +40,9 @@
 - Removals make room first, wherever they are in the list, and additions take it in their order.
 - A table that another program filled past our limit gets no new hours until enough tags go.
 - After a kill, a tag's true hours are those that the door finds. A stranded tag counts as missing.
+- Stranded tags are named before any other warning, and the summary counts them as hidden copies.
+  A power cut can strand a tag that's being added. The second run then names it, and adds it.
+- If standard error is a full pipe, an update waits for its reader before it touches the table.
 - A table with the wrong size or an unknown flag is refused, and `create` never replaces a file.
 - If the disk fails as `create` ends, it exits with 2, but may leave the new, empty table behind.
 - An update has the table to itself: other runs, even `show` and `find`, wait for it.

@@ -28,6 +28,16 @@ A list that isn't empty has to end in LF, even after a comment. Otherwise it may
 so it's refused. **A list that's cut exactly between two lines can't be told from a whole one**, and
 the changes that are left in it are made.
 
+A tag is *stranded* if its record is active but the door can't find it at all, as when a damaged
+flag ends its search early. `update` and `tidy` drop it, as it wasn't opening the door. But before
+their first write, and in a dry run too, they name each such record on standard error, in the order
+of the slots and whatever the list asks for its tag. Keep these lines, to know whom to add again:
+
+    doortable: 0a1b2c3d 06:00-22:00 was stranded
+
+A spare copy of a tag that the door does find isn't named, and a refused update names none. If
+standard error can't be written, the update still goes on.
+
 | Exit code | Meaning |
 |-|-|
 | 0 | Done, and on the disk |
@@ -42,8 +52,7 @@ If someone has already replaced the file, restart the door once, since it still 
 An update is a series of *rounds*, whose writes are safe to land in any order. Each is followed by a
 sync, and by a pause of 50 ms so that a search in progress ends before the next round.
 
-1. Duplicates and stranded tags that the door can't find are marked removed, and then the tags that
-   were asked to go.
+1. Duplicates and stranded tags are marked removed, and then the tags that were asked to go.
 2. Tags move back into the removed slots that their searches pass over, longest search first. Then
    those slots are marked empty. Scans end up as short, in total, as in a new table.
 3. Hours are changed, with step 2 after each batch, and new tags are added.
@@ -102,6 +111,9 @@ then whichever of a round's writes have landed, and whatever a half-written reco
 - An update is given the table, the changes and the pause that were read from the command line. The
   pause is 50 ms by default. A dry run is given the same table and changes, and writes nothing.
 - Changes are only taken from a list that's empty or ends in LF.
+- Each stranded record is logged before an update's first write, and by a dry run. No other record
+  is logged as stranded, and a refused run logs none. The lines' order and wording, that each is
+  logged only once, and that they've left the program before that write are only tested.
 - An update that finishes logs a line for each tag that didn't fit. What it says is only tested.
 - An update only gives exit code 0 or 1 once it's finished, and then 0 exactly when every tag
   fitted. After exit code 2 no table has been edited.
@@ -113,7 +125,7 @@ then whichever of a round's writes have landed, and whatever a half-written reco
 - That a second run ends with the same tags and hours as an unbroken one.
 - Reading the options and the list of changes, the wording of all output, what `show` and `find`
   print, and the other exit codes. The whole program is compared with a plain list of tags.
-- That an update keeps its exit code when its output is lost.
+- That an update goes on, and keeps its exit code, when its output is lost.
 - That the locks keep two runs apart.
 - What the system does with the writes, syncs and pauses. A simulated disk has a power cut or an
   error at each write and sync, and a separate door searches while the built program runs and is

@@ -37,6 +37,11 @@ claim before update.preview(table, asked) {
 
 claim never uses table_file.Editor.carry_out except [update.perform]
 
+// Tags are only named as stranded in the table that was read.
+claim before report.name_stranded(slots) {
+  any io.File.read_all(_, _) returned bytes { layout.spells(bytes, slots) }
+}
+
 // Edits a laundry door's table of key tags while the door is using it.
 data Options { command: Command }
 
@@ -203,6 +208,9 @@ fn main() -> u8 {
   // Exit code 2 means that no table was edited, and 0 or 1 that no update was cut short.
   claim result != 2 or table_file.Editor.carry_out never called
   claim result >= 2 or table_file.Editor.carry_out never failed
+
+  // A refused update names no stranded tag.
+  claim result != 2 or report.name_stranded never called
 
   // An update only gives 0 or 1 once it has been made, and then 0 means that every tag fitted.
   claim result >= 2

@@ -415,6 +415,8 @@ test "updates agree with a plain list, even if they have to be run twice" (steps
         expect_old_or_new(before, model)
       }
 
+      // A power cut can save an addition's flag, and lose one that its search has to pass.
+      stranded = stranded_lines(slots_on_disk())
       result = run_command("update t c")
       expect result.exit_code == if expected.no_room.is_empty() { 0 } else { 1 }
       if step.interruption is :uninterrupted {
@@ -423,7 +425,7 @@ test "updates agree with a plain list, even if they have to be run twice" (steps
       } else {
         // The first run may have removed tags, which this one then warns about.
         expect result.stderr.lines().filter(line => not line.ends_with("wasn't in the table"))
-          == expected.no_room.lines()
+          == stranded.lines() + expected.no_room.lines()
       }
 
       expect run_command("show t")

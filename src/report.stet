@@ -16,6 +16,26 @@ pub spec fn has_named_stranded(slots: Slots) -> Bool {
   }
 }
 
+// An update drops these tags, so this is how the caretaker learns whom to add again.
+pub fn name_stranded(slots: Slots) {
+  claim has_named_stranded(slots)
+
+  // No tag that the door finds is named.
+  claim before Log.line(line) {
+    any slot in slots {
+      slot.flag is :active
+        and answer(slots, slot.record.tag) is none
+        and line == stranded_line(slot.record)
+    }
+  }
+
+  for slot in slots {
+    if slot.flag is :active and door.find(slots, slot.record.tag) is none {
+      Log.line(stranded_line(slot.record))
+    }
+  }
+}
+
 // Every write, round by round.
 pub fn writes(plan: Plan) -> List<Text> {
   var lines = List<Text>()

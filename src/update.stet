@@ -71,7 +71,9 @@ pub fn preview(path: Path, asked: Changes) -> Outcome {
   claim if succeeds { is_for(result, path, asked) }
   claim if succeeds { report.has_named_stranded(result.plan.before) }
 
-  prepare(table_file.read(path), asked)
+  outcome = prepare(table_file.read(path), asked)
+  report.name_stranded(outcome.plan.before)
+  outcome
 }
 
 pub fn perform(path: Path, asked: Changes, pause: Duration) -> Outcome {
@@ -99,11 +101,13 @@ pub fn perform(path: Path, asked: Changes, pause: Duration) -> Outcome {
     }
   }
 
-  // Any other failure comes before the first write.
+  // Any other failure comes before the first write, and before any tag is named.
   claim fails table_file.CutShort or succeeds or table_file.Editor.carry_out never called
+  claim fails table_file.CutShort or succeeds or report.name_stranded never called
 
   editor = table_file.open_to_edit(path)
   outcome = prepare(editor.slots, asked)
+  report.name_stranded(outcome.plan.before)
   editor.carry_out(outcome.plan, pause)
   outcome
 }
