@@ -29,6 +29,18 @@ head -c 50 door.tab > cut.tab
 expect_exit 2 "$PROGRAM" tidy cut.tab
 expect_text err "its size doesn't match its header"
 
+# None of these may be tried, since the last ones would take all of the machine's memory.
+for slots in 4194305 4294967295 4294967296 99999999999999999999999999999999999999999; do
+  expect_exit 2 "$PROGRAM" create huge.tab --slots $slots
+  expect_text err 4194304
+  [ ! -e huge.tab ]
+done
+
+truncate -s 8G huge
+expect_exit 2 "$PROGRAM" show huge
+expect_text err 'larger than a table'
+rm huge
+
 # Reading this would wait forever.
 mkfifo pipe
 expect_exit 2 "$PROGRAM" show pipe
