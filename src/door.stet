@@ -14,8 +14,10 @@ pub type Flag = empty | active | removed
 // The record only means something while the slot is active.
 pub data Slot { flag: Flag, record: Record }
 
-// A table's header counts its slots in 32 bits.
-pub type Slots = List<Slot> where 1 <= it.size <= 0xffff_ffff
+// A table is held in memory, on a machine that the door may share.
+pub const max_slots = 4_194_304
+
+pub type Slots = List<Slot> where 1 <= it.size <= max_slots
 
 pub const blank = Slot {
   flag: :empty,

@@ -26,7 +26,7 @@ pub Damage is Shown {
 
 // These three say what README.md does, without the constants and helpers that the code uses.
 pub spec fn is_table(bytes: [u8]) -> Bool {
-  bytes.size >= 32
+  32 <= bytes.size <= 16 + 16 * 4_194_304
     and bytes[..8] == "DOORTAB1".bytes
     and bytes.size == 16 + 16 * Int(bytes.load_be32(8))
     and every at in 0..bytes.size / 16 - 1 { bytes[16 + 16 * at] <= 2 }

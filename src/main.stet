@@ -42,6 +42,10 @@ claim before report.name_stranded(slots) {
   any io.File.read_all(_, _) returned bytes { layout.spells(bytes, slots) }
 }
 
+// No command makes a table that's too large, or reads more of one than the largest has.
+claim before table_file.create(_, size) { 3 <= size <= 4_194_304 }
+claim before io.File.read_all(_, max_bytes) { max_bytes <= 16 + 16 * 4_194_304 }
+
 // Edits a laundry door's table of key tags while the door is using it.
 data Options { command: Command }
 
