@@ -12,7 +12,10 @@
   But then a mistyped number leaves a lost tag working.
 - **Who may read the table?** `create` follows the umask, since the door may run as another user.
   Any reader can copy the tags' numbers, or hold the lock and so keep an update waiting forever.
-- **Is there a largest table?** We set no limit, so a huge `--slots` or file runs out of memory.
+- **Is there a longest list?** We set no limit, so a huge file that's given as the list of changes
+  runs out of memory, with nothing changed. A real list can be larger than the largest table.
+- **Should a table of one or two slots be refused?** `create` never makes one. If another program
+  has, we still read it, so that its tags can be shown and removed.
 
 ## Rules that must always hold
 1. My tag keeps working. After every write, and after a kill or a power cut, a tag that stays finds

@@ -22,7 +22,10 @@ write, even if it's killed or the power fails. It runs on Linux. Build it with
 
 Every update also cleans up duplicates and shortens scans, and `doortable tidy door.tab` does only
 that. Both take `--dry-run`, which lists the writes without making them, and `--pause TIME`. After a
-kill, run the same update again. A table holds two tags fewer than it has slots.
+kill, run the same update again.
+
+A table has from 3 to 4,194,304 slots, and holds two tags fewer than its slots. `create` refuses any
+other size, and the other commands refuse a file of more than 67,108,880 bytes without reading it.
 
 A list that isn't empty has to end in LF, even after a comment. Otherwise it may have been cut off,
 so it's refused. **A list that's cut exactly between two lines can't be told from a whole one**, and
@@ -63,7 +66,7 @@ change one tag's hours at a time, so changing all 510 tags in 512 slots takes ov
 and all 4,094 in 4,096 about half an hour. Other runs wait meanwhile, so **give a table twice as
 many slots as tags**. Then changing 510 takes about a second, and half a million under 20 seconds.
 Each command holds the whole table in memory, which is about 50 MB for a million slots, besides the
-changes and their plan.
+changes and their plan. Changing two million tags in the largest table takes 40 seconds and 1 GB.
 
 ## The file
 The brief gives no format, so **check this one against your door**. Numbers are big-endian.
@@ -97,8 +100,10 @@ then whichever of a round's writes have landed, and whatever a half-written reco
   missing one. A list that didn't conflict still doesn't after its update is cut short.
 
 **The file.**
-- A file is accepted exactly when it has the layout above, whatever is in place of the zeros, and is
-  read as that says. The starting slot follows the formula above, and `create` saves an empty table.
+- A file's bytes are accepted exactly when they have the layout above, whatever is in place of the
+  zeros, and from 1 to 4,194,304 slots. They're read as that says. The starting slot follows the
+  formula above, and `create` saves an empty table, of 3 to 4,194,304 slots.
+- The read of a table stops once it's past the largest one's size.
 - Laid over the bytes that were read, the plan's writes give a file that holds its last table.
   At each moment before that, with any of a round's writes lost or any record torn, the file is a
   table in which every tag finds its old hours or its new ones, and that keeps an empty slot if it
@@ -126,6 +131,7 @@ then whichever of a round's writes have landed, and whatever a half-written reco
 - Reading the options and the list of changes, the wording of all output, what `show` and `find`
   print, and the other exit codes. The whole program is compared with a plain list of tags.
 - That an update goes on, and keeps its exit code, when its output is lost.
+- That the largest table works, and that a larger size or file gives exit code 2 and the limit.
 - That the locks keep two runs apart.
 - What the system does with the writes, syncs and pauses. A simulated disk has a power cut or an
   error at each write and sync, and a separate door searches while the built program runs and is

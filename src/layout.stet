@@ -12,12 +12,15 @@ const slot_bytes = 16
 const sector_bytes = 512
 pub const slots_per_sector = sector_bytes / slot_bytes
 
-pub type Damage = not_a_table | wrong_size | unknown_flag(slot: Int)
+pub const max_file_bytes = header_bytes + door.max_slots * slot_bytes
+
+pub type Damage = not_a_table | too_large | wrong_size | unknown_flag(slot: Int)
 
 pub Damage is Shown {
   fn text(self) -> LogLine {
     match self {
       :not_a_table => "it isn't a door's table"
+      :too_large => "it's larger than a table of {door.max_slots} slots"
       :wrong_size => "its size doesn't match its header"
       :unknown_flag(slot) => "slot {slot} has an unknown flag"
     }
@@ -106,6 +109,7 @@ pub fn decode(bytes: [u8]) -> Slots {
   claim succeeds == is_table(bytes)
   claim if succeeds { spells(bytes, result) }
 
+  if bytes.size > max_file_bytes { fail Damage.too_large }
   if bytes.size < header_bytes or not bytes.starts_with(magic) { fail Damage.not_a_table }
   size = Int(bytes.load_be32(magic.size))
   if size == 0 or bytes.size != header_bytes + size * slot_bytes { fail Damage.wrong_size }

@@ -57,8 +57,24 @@ type Command =
   | find(table: cli.File, tag: Text)  // print the hours that the door finds for a tag
 
 data Create {
-  slots: u32,  // the table's size, which is two more than the tags that it can hold
-} where slots >= 3, "--slots must be at least 3"
+  slots: SlotCount,  // the table's size, which is two more than the tags that it can hold
+} where slots.count >= 3, "--slots must be at least 3"
+
+// With a ranged Int, cli wouldn't give the limit for a number that's too large for any Int.
+data SlotCount { count: Int } where count <= door.max_slots
+
+SlotCount is Shown {
+  fn text(self) -> Text { "{@count}" }
+}
+
+SlotCount is FromText {
+  misfit = "has to be an integer from 3 to 4194304"
+
+  fn read(text: Str) -> SlotCount? {
+    count = try text.to_int()
+    if count <= door.max_slots { SlotCount { count } } else { none }
+  }
+}
 
 data Update {
   dry_run: Bool,           // list the writes, and don't make them
@@ -189,7 +205,7 @@ fn find(table: Path, text: Str) -> Exit {
 fn run(command: Command) -> Exit {
   match command {
     :create(table, options) => {
-      table_file.create(table.path(), options.slots)
+      table_file.create(table.path(), options.slots.count)
       :done
     }
     :update(table, file, options) => update_table(table.path(), read_changes(file), options)

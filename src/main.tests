@@ -26,6 +26,14 @@ test "create makes an empty table, and never replaces a file" with scenarios {
   })
 }
 
+test "create refuses more slots than a table can have, and gives the limit" with scenarios {
+  with_table(". . .", () => {
+    expect run_command("create new --slots {each("4194305", "4294967295", "9".repeat(40))}")
+      == refusal("--slots has to be an integer from 3 to 4194304 (see --help)")
+    expect read_file_bytes("new") is none
+  })
+}
+
 test "show and find answer as the door does" with scenarios {
   with_table("a0=7 a0=6 a1=8 . b0=9", () => {
     [first, second, hidden] =

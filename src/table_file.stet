@@ -8,8 +8,8 @@ import ./plan { Plan }
 import ./rounds { Round, Write }
 
 // Fails if the file exists, since the door would never see a file that took its place.
-pub fn create(path: Path, size: u32) {
-  require size > 0
+pub fn create(path: Path, size: Size) {
+  require 1 <= size <= door.max_slots
   claim never uses files except [io.save_new]
   claim before io.save_new(target, bytes, _) {
     target == path and spells(bytes, List.filled(size, door.blank))
@@ -28,8 +28,12 @@ pub spec fn was_read(path: Path, slots: Slots) -> Bool {
 }
 
 fn read_slots(file: io.File) -> Slots {
-  if file.stat().kind is not :file { fail layout.Damage.not_a_table }
-  layout.decode(file.read_all())
+  stat = file.stat()
+  if stat.kind is not :file { fail layout.Damage.not_a_table }
+  if stat.size > layout.max_file_bytes { fail layout.Damage.too_large }
+
+  // The file may have grown since, and one in /proc can hold more than its size says.
+  layout.decode(file.read_all(layout.max_file_bytes))
 }
 
 // Waits for any update to end, so as not to mix slots from before and after it.

@@ -1,5 +1,5 @@
 #!/bin/sh
-# Runs each command on a table far larger than a building needs, and on a completely full one.
+# Runs each command on the largest table, and on a completely full one.
 set -e
 
 # Prints a line of changes for each tag from $2 to $3.
@@ -27,5 +27,5 @@ try_size() {
   [ "$("$PROGRAM" find door.tab "$2")" = 08:00-20:00 ]
 }
 
-try_size 200000 100000
+try_size 4194304 100000
 try_size 2048 2046

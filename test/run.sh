@@ -29,7 +29,7 @@ head -c 50 door.tab > cut.tab
 expect_exit 2 "$PROGRAM" tidy cut.tab
 expect_text err "its size doesn't match its header"
 
-# None of these may be tried, since the last ones would take all of the machine's memory.
+# A table this large would take the memory that the door needs.
 for slots in 4194305 4294967295 4294967296 99999999999999999999999999999999999999999; do
   expect_exit 2 "$PROGRAM" create huge.tab --slots $slots
   expect_text err 4194304
@@ -39,6 +39,14 @@ done
 truncate -s 8G huge
 expect_exit 2 "$PROGRAM" show huge
 expect_text err 'larger than a table'
+
+# This is an empty table of 4,194,305 slots, as an earlier version could make.
+printf 'DOORTAB1\000\100\000\001' > huge
+truncate -s $((16 + 16 * 4194305)) huge
+for command in "show huge" "find huge 1" "tidy huge" "tidy huge -n" "update huge /dev/null"; do
+  expect_exit 2 "$PROGRAM" $command
+  expect_text err 'larger than a table of 4194304 slots'
+done
 rm huge
 
 # Reading this would wait forever.
