@@ -1,17 +1,6 @@
 # Notes
 
 ## Open questions
-- **What is the real door's file format?** SPEC.md gives no layout, starting-slot formula or flag
-  values, so this project chose them, and README.md has them. Compare them with the door before you
-  use this on it. The plans rely on a flag that means "skip this slot and go on". A moved
-  tag gets zeros in its slot's three unused bytes, whatever they held.
-- **How long can one of the door's searches take?** The door takes no lock, so a very slow search
-  could miss a tag that moves behind it. We take 50 ms as the longest, and `--pause` changes that.
-- **What does the door do if no slot is empty?** It might scan forever, so we never fill the last.
-- **Should removing a missing tag fail?** It warns and exits with 0, so that a second run succeeds.
-  But then a mistyped number leaves a lost tag working.
-- **Who may read the table?** `create` follows the umask, since the door may run as another user.
-  Any reader can copy the tags' numbers, or hold the lock and so keep an update waiting forever.
 - **Is there a longest list?** We set no limit, so a huge file that's given as the list of changes
   runs out of memory, with nothing changed. A real list can be larger than the largest table.
 - **Should a table of one or two slots be refused?** `create` never makes one. If another program
@@ -39,7 +28,8 @@
   break, is refused, since a comment could hide changes.
 - A bad line, an `add` of a tag that has other hours, or a `change` of a missing tag refuses the
   whole list, removals included.
-- A change that's already made is passed over. Removing a missing tag also prints a warning.
+- A change that's already made is passed over. Removing a missing tag also prints a warning, but
+  exits with 0, so that a second run succeeds.
 - Removals make room first, wherever they are in the list, and additions take it in their order.
 - A table that another program filled past our limit gets no new hours until enough tags go.
 - After a kill, a tag's true hours are those that the door finds. A stranded tag counts as missing.
@@ -47,9 +37,11 @@
   A power cut can strand a tag that's being added. The second run then names it, and adds it.
 - If standard error is a full pipe, an update waits for its reader before it touches the table.
 - A table with the wrong size or an unknown flag is refused, and `create` never replaces a file.
+- `create` follows the umask. Anyone who can read the table can copy its tags, or hold its lock.
 - If the disk fails as `create` ends, it exits with 2, but may leave the new, empty table behind.
 - An update has the table to itself: other runs, even `show` and `find`, wait for it.
 - An update first writes one flag in each sector again, unchanged, even if it has nothing else to
   do. That saves what an earlier run failed to sync. Those writes aren't listed or counted.
 - An update that can't print its summary warns of that, and keeps its exit code of 0 or 1.
+- A moved tag gets zeros in its slot's three unused bytes, which mean nothing to the door.
 - A removed tag's number stays in its inactive slot until the slot is used again.

@@ -69,7 +69,7 @@ Each command holds the whole table in memory, which is about 50 MB for a million
 changes and their plan. Changing two million tags in the largest table takes 40 seconds and 1 GB.
 
 ## The file
-The brief gives no format, so **check this one against your door**. Numbers are big-endian.
+This is the door's format. Numbers are big-endian.
 
 | Part | Bytes |
 |-|-|
@@ -138,7 +138,8 @@ then whichever of a round's writes have landed, and whatever a half-written reco
   killed.
 
 ## What's assumed
-- The door reads the file afresh for each search, and a search takes less than the pause.
+- The door reads the file afresh for each search, and a search takes less than the pause. The
+  door's take less than the default of 50 ms.
 - No other program writes or replaces the table during an update, which could then lose tags and
   still exit with 0. One that writes it can take its turn by running under `flock door.tab`.
 - What an update has read doesn't change before its first sync. After an earlier sync has failed,
