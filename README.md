@@ -24,8 +24,8 @@ Every update also cleans up duplicates and shortens scans, and `doortable tidy d
 that. Both take `--dry-run`, which lists the writes without making them, and `--pause TIME`. After a
 kill, run the same update again.
 
-A table has from 3 to 4,194,304 slots, and holds two tags fewer than its slots. `create` refuses any
-other size, and the other commands refuse a file of more than 67,108,880 bytes without reading it.
+A table has from 3 to 4,194,304 slots, and holds two tags fewer than it has slots. `create` refuses
+any other size. The other commands refuse a file of more than 67,108,880 bytes without reading it.
 
 A list that isn't empty has to end in LF, even after a comment. Otherwise it may have been cut off,
 so it's refused. **A list that's cut exactly between two lines can't be told from a whole one**, and
@@ -138,8 +138,8 @@ then whichever of a round's writes have landed, and whatever a half-written reco
   killed.
 
 ## What's assumed
-- The door reads the file afresh for each search, and a search takes less than the pause. The
-  door's take less than the default of 50 ms.
+- The door reads the file afresh for each search, and a search takes less than the pause. On this
+  door it takes less than 50 ms, which is the default.
 - No other program writes or replaces the table during an update, which could then lose tags and
   still exit with 0. One that writes it can take its turn by running under `flock door.tab`.
 - What an update has read doesn't change before its first sync. After an earlier sync has failed,
