@@ -1,10 +1,7 @@
 # Notes
 
 ## Open questions
-- **Is there a longest list?** We set no limit, so a huge file that's given as the list of changes
-  runs out of memory, with nothing changed. A real list can be larger than the largest table.
-- **Should a table of one or two slots be refused?** `create` never makes one. If another program
-  has, we still read it, so that its tags can be shown and removed.
+None.
 
 ## Rules that must always hold
 1. My tag keeps working. After every write, and after a kill or a power cut, a tag that stays finds
@@ -15,27 +12,38 @@
 5. Nobody is left out silently. A finished update has made every change, or named the tag that
    didn't fit.
 6. The door sees the update: the file is edited in place, and is never replaced or resized.
-7. If an update is cut short, running it again finishes it.
-8. A list that stops partway through a line changes nothing.
+7. If an update or a reconcile is cut short, running it again finishes it.
+8. A list or a register that stops partway through a line changes nothing.
 9. No stranded tag is wiped before it has been named, unless standard error can't be written.
+10. After a reconcile that exits with 0, the door finds exactly the register's tags, each with its
+    hours. A tag that's in both the table and the register works after every write.
+11. A register that's cut off before its `end`, or would remove too many tags, changes nothing.
+12. No reconcile writes before it has printed who gains and loses access, unless standard output
+    can't be written.
 
 ## Other rules
+What's said of an update goes for a reconcile too.
 - A tag is a hexadecimal number of up to 64 bits, whatever its case and leading zeros.
 - Hours are one daily span, `HH:MM-HH:MM`. It may run past midnight or end at 24:00, but its two
   times must differ. The updater only stores them.
-- In a list of changes, `#` starts a comment, and a tag may appear only once.
+- In a list of changes or a register, `#` starts a comment, and a tag may appear only once.
 - Lines end in LF or CR LF. Any other line break within one, such as a CR or a word processor's soft
   break, is refused, since a comment could hide changes.
 - A bad line, an `add` of a tag that has other hours, or a `change` of a missing tag refuses the
   whole list, removals included.
 - A change that's already made is passed over. Removing a missing tag also prints a warning, but
   exits with 0, so that a second run succeeds.
+- A register's last line needs its LF too, even if it's `end`, which is in lower case. If a register
+  has a bad line and no `end`, both are reported.
+- A reconcile reads its whole register before it waits for the table, and compares the two after.
 - Removals make room first, wherever they are in the list, and additions take it in their order.
 - A table that another program filled past our limit gets no new hours until enough tags go.
 - After a kill, a tag's true hours are those that the door finds. A stranded tag counts as missing.
 - Stranded tags are named before any other warning, and the summary counts them as hidden copies.
   A power cut can strand a tag that's being added. The second run then names it, and adds it.
 - If standard error is a full pipe, an update waits for its reader before it touches the table.
+  A reconcile does the same for standard output. Other runs wait meanwhile.
+- A table of one or two slots is read, though `create` never makes one.
 - A table with the wrong size or an unknown flag is refused, and `create` never replaces a file.
 - `create` follows the umask. Anyone who can read the table can copy its tags, or hold its lock.
 - If the disk fails as `create` ends, it exits with 2, but may leave the new, empty table behind.
