@@ -18,6 +18,7 @@ pub fn Change.hours(self) -> Hours? {
   }
 }
 
+// What can be wrong with a line of a list or of a register.
 pub table Mistake | message: LogLine {
   bad_form        | "expected `add TAG HOURS`, `change TAG HOURS` or `remove TAG`"
   bad_tag         | "expected a tag's hexadecimal number, such as 04a1b2c3"
@@ -25,6 +26,9 @@ pub table Mistake | message: LogLine {
   repeated        | "an earlier line has the same tag"
   other_break     | "expected lines that end in LF or CR LF, and no other kind of line break"
   cut_off         | "the list may be cut off, since its last line needs a line ending"
+  bad_entry       | "expected `TAG HOURS` or `end`"
+  after_end       | "expected only comments and blank lines after `end`"
+  entry_cut_off   | "the register may be cut off, since it needs `end` and a final line ending"
 }
 
 pub data BadLine { number: Int, mistake: Mistake }
@@ -39,11 +43,22 @@ fn is_other_break(char: Char) -> Bool {
   char is '\r' | '\u{b}' | '\u{c}' | '\u{85}' | '\u{2028}' | '\u{2029}'
 }
 
-fn parse_line(edit changes: Changes, line: Str) {
+// The words that come before a line's comment.
+pub fn words_of(line: Str) -> List<Str> {
   // An editor may show what follows as another line, which a comment would swallow unnoticed.
   if line.trim().chars.any(is_other_break) { fail Mistake.other_break }
   (uncommented, _) = line.cut('#')
-  words = uncommented.words().list()
+  uncommented.words().list()
+}
+
+// The last line's number, if it has no LF. What's left of a line can be another valid one, as
+// `remove 1` is of `remove 12`.
+pub fn unfinished_line(bytes: [u8]) -> Int? {
+  if try bytes.last() == '\n' { none } else { bytes.count(byte => byte == '\n') + 1 }
+}
+
+fn parse_line(edit changes: Changes, line: Str) {
+  words = words_of(line)
   change: Change = match words {
     [] => return
     ["add", _, hours] => :add(parse_hours(hours))
@@ -58,10 +73,7 @@ fn parse_line(edit changes: Changes, line: Str) {
 }
 
 pub fn parse(bytes: [u8]) -> Changes {
-  // What's left of a line can be another valid one, as `remove 1` is of `remove 12`.
-  if bytes.last() is some(last) and last != '\n' {
-    fail BadLine { number: bytes.count(byte => byte == '\n') + 1, mistake: :cut_off }
-  }
+  if unfinished_line(bytes) is some(number) { fail BadLine { number, mistake: :cut_off } }
 
   // Bytes that aren't UTF-8 are harmless in a comment, and are refused anywhere else.
   text = bytes.utf8_lossy()
