@@ -1,6 +1,6 @@
 // The register of who may use the laundry, and the changes that make a table match it.
-import ./changes { BadLine, Mistake }
-import ./door { Hours, Tag }
+import ./changes { BadLine, Change, Changes, Mistake }
+import ./door { Hours, Slots, Tag }
 import ./notation
 
 // The tags are in the order of their lines.
@@ -45,4 +45,26 @@ pub fn parse(bytes: [u8]) -> Register {
 
   if end is none { fail NoEnd { bad_line: none } }
   register
+}
+
+// The register may be another building's.
+pub data TooManyRemovals { count: Int, limit: Int }
+
+// The changes after which the door finds just the register's tags, each with its hours. The
+// additions are in the register's order, which is the order that they get room in.
+pub fn Register.changes_for(self, slots: Slots, max_removals: Int) -> Changes {
+  unlisted = door.records(slots).filter(record => not @hours.has(record.tag))
+  if unlisted.size > max_removals {
+    fail TooManyRemovals { count: unlisted.size, limit: max_removals }
+  }
+
+  var needed = Map.of(unlisted, record => (record.tag, Change.remove))
+  for tag, hours in @hours {
+    match door.find(slots, tag) {
+      none => needed[tag] = :add(hours)
+      some(current) => if current != hours { needed[tag] = :change(hours) }
+    }
+  }
+
+  needed
 }
