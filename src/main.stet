@@ -5,9 +5,10 @@ import ./changes { Changes }
 import ./door { Tag }
 import ./layout
 import ./notation { hours_text, tag_text }
+import ./register { Register }
 import ./report
 import ./table_file
-import ./update
+import ./update { Request }
 
 // A table that exists is only ever changed by an approved plan, in place.
 claim never uses files except [
@@ -18,20 +19,21 @@ claim never uses files except [
   table_file.Editor.carry_out,
 ]
 
-// An update gets the table, the changes and the pause that the command line gave, and a dry run
+// An update gets the table, the request and the pause that the command line gave, and a dry run
 // writes nothing.
-claim before update.perform(table, asked, pause) {
+claim before update.perform(table, request, pause) {
   any cli.read<Options>(_, _, _, _, _) returned options {
-    is_asked_by(options.command, table, asked) and match options.command {
+    is_asked_by(options.command, table, request) and match options.command {
       :update(_, _, given) | :tidy(_, given) => pause == given.pause and not given.dry_run
+      :reconcile(_, _, given) => pause == given.pause and not given.dry_run
       else => false
     }
   }
 }
 
-claim before update.preview(table, asked) {
+claim before update.preview(table, request) {
   any cli.read<Options>(_, _, _, _, _) returned options {
-    is_asked_by(options.command, table, asked)
+    is_asked_by(options.command, table, request)
   }
 }
 
@@ -52,6 +54,7 @@ data Options { command: Command }
 type Command =
   | create(table: cli.File, Create)  // make an empty table
   | update(table: cli.File, changes: cli.FileOrDash, Update)  // add, change and remove tags
+  | reconcile(table: cli.File, register: cli.FileOrDash, Reconcile)  // match a register of tags
   | tidy(table: cli.File, Update)  // only clean up duplicates and shorten scans
   | show(table: cli.File)  // list the tags that the door can find
   | find(table: cli.File, tag: Text)  // print the hours that the door finds for a tag
@@ -81,12 +84,42 @@ data Update {
   pause: Duration = 50ms,  // the wait after each round, which has to outlast a search by the door
 }
 
-// README.md and NOTES.md promise this.
+data Reconcile {
+  dry_run: Bool,  // list the changes, and don't make them
+  pause: Duration = 50ms,  // the wait after each round, which has to outlast a search by the door
+  max_removals: RemovalLimit = RemovalLimit { count: 10 },  // refuse to remove more tags than this
+}
+
+// With a ranged Int, cli would refuse a number that's too large for any Int.
+data RemovalLimit { count: Int }
+
+RemovalLimit is Shown {
+  fn text(self) -> Text { "{@count}" }
+}
+
+RemovalLimit is FromText {
+  misfit = "has to be an integer from 0 up"
+
+  fn read(text: Str) -> RemovalLimit? {
+    if text.is_empty() or not text.bytes.all(byte => byte.is_digit()) { return none }
+
+    // No table has as many tags as the largest Int, so any larger limit means the same.
+    RemovalLimit { count: text.to_int() else Int.max_value() }
+  }
+}
+
+// README.md and NOTES.md promise these.
 claim Update { dry_run: false }.pause == 50ms
+claim Reconcile { dry_run: false }.pause == 50ms
+claim Reconcile { dry_run: false }.max_removals.count == 10
 
 Options is cli.Cli { command as "COMMAND" }
 Create is cli.Cli { slots as "--slots N" }
 Update is cli.Cli { dry_run as "-n --dry-run" }
+
+Reconcile is cli.Cli {
+  dry_run as "-n --dry-run", max_removals as "--max-removals N"
+}
 
 table Exit  | code: u8 {
   done      | 0
@@ -107,12 +140,21 @@ fn read_changes(file: cli.FileOrDash) -> Changes {
   changes.parse(io.reader_or_stdin(file.path()).read_all())
 }
 
-// Whether the command names this table, and these are the changes that were read from its list.
-spec fn is_asked_by(command: Command, path: Path, asked: Changes) -> Bool {
+fn read_register(file: cli.FileOrDash) -> Register {
+  register.parse(io.reader_or_stdin(file.path()).read_all())
+}
+
+// Whether the command names this table, and the request was read from its list or its register.
+spec fn is_asked_by(command: Command, path: Path, request: Request) -> Bool {
   match command {
     :update(table, file, _) => path == table.path()
+      and request is :list(asked)
       and any read_changes(source) returned listed { source == file and identical(listed, asked) }
-    :tidy(table, _) => path == table.path() and asked.is_empty()
+    :reconcile(table, file, options) => path == table.path()
+      and request is :register(given, max_removals)
+      and max_removals == options.max_removals.count
+      and any read_register(source) returned listed { source == file and identical(listed, given) }
+    :tidy(table, _) => path == table.path() and request is :list(asked) and asked.is_empty()
     else => false
   }
 }
@@ -140,7 +182,7 @@ fn report_finished(outcome: update.Outcome) {
   }
 }
 
-fn update_table(table: Path, asked: Changes, options: Update) -> Exit {
+fn update_table(table: Path, request: Request, options: Update) -> Exit {
   claim if options.dry_run { update.perform never called }
   claim if succeeds {
     if options.dry_run {
@@ -151,15 +193,17 @@ fn update_table(table: Path, asked: Changes, options: Update) -> Exit {
   }
 
   outcome = if options.dry_run {
-    update.preview(table, asked)
+    update.preview(table, request)
   } else {
-    update.perform(table, asked, options.pause)
+    update.perform(table, request, options.pause)
   }
 
-  for tag, change in asked {
-    // This is harmless in a second run, but a mistyped number would leave a lost tag working.
-    if change is :remove and not outcome.plan.changes.has(tag) {
-      Log.line("doortable: {tag_text(tag)} wasn't in the table")
+  if request is :list(asked) {
+    for tag, change in asked {
+      // This is harmless in a second run, but a mistyped number would leave a lost tag working.
+      if change is :remove and not outcome.plan.changes.has(tag) {
+        Log.line("doortable: {tag_text(tag)} wasn't in the table")
+      }
     }
   }
 
@@ -174,7 +218,10 @@ fn update_table(table: Path, asked: Changes, options: Update) -> Exit {
   }
 
   if options.dry_run {
-    for line in report.writes(outcome.plan) { Console.print(line) }
+    if request is :list(_) {
+      for line in report.writes(outcome.plan) { Console.print(line) }
+    }
+
     for line in report.summary(outcome.plan) { Console.print(line) }
   } else {
     report_finished(outcome)
@@ -208,8 +255,13 @@ fn run(command: Command) -> Exit {
       table_file.create(table.path(), options.slots.count)
       :done
     }
-    :update(table, file, options) => update_table(table.path(), read_changes(file), options)
-    :tidy(table, options) => update_table(table.path(), Map(), options)
+    :update(table, file, options) => update_table(table.path(), :list(read_changes(file)), options)
+    :reconcile(table, file, options) => {
+      // The register comes before the lock, since a `show` of this table may be writing it.
+      request = Request.register(read_register(file), options.max_removals.count)
+      update_table(table.path(), request, Update { dry_run: options.dry_run, pause: options.pause })
+    }
+    :tidy(table, options) => update_table(table.path(), :list(Map()), options)
     :show(table) => show(table.path())
     :find(table, tag) => find(table.path(), tag)
   }
@@ -217,9 +269,12 @@ fn run(command: Command) -> Exit {
 
 fn stop(exit: Exit, message: LogLine) -> u8 { io.report(exit.code, "doortable: {message}") }
 
+fn describe(line: changes.BadLine) -> LogLine { "line {line.number}: {line.mistake.message}" }
+
 spec fn is_real_update(command: Command) -> Bool {
   match command {
     :update(_, _, options) | :tidy(_, options) => not options.dry_run
+    :reconcile(_, _, options) => not options.dry_run
     else => false
   }
 }
@@ -242,11 +297,19 @@ fn main() -> u8 {
     return match e {
       io.Error(error) => stop(:refused, "{error}")
       layout.Damage(damage) => stop(:refused, "can't use that file: {damage}")
-      changes.BadLine(line) => stop(:refused, "line {line.number}: {line.mistake.message}")
+      changes.BadLine(line) => stop(:refused, describe(line))
       changes.Conflict(:already_there(tag)) =>
         stop(:refused, "can't add {tag_text(tag)}: it's there already, with other hours")
       changes.Conflict(:not_there(tag)) =>
         stop(:refused, "can't change {tag_text(tag)}: it isn't in the table")
+      register.NoEnd(cut) => {
+        if cut.bad_line is some(line) { Log.line("doortable: {describe(line)}") }
+        stop(:refused, "the register may be cut off, since it needs `end` as its last line")
+      }
+      register.TooManyRemovals(removals) => stop(
+        :refused,
+        "this would remove {removals.count} of the door's tags, and --max-removals is {removals.limit}",
+      )
       table_file.CutShort(cut) =>
         stop(:cut_short, "{cut.cause}; the table still works, so run this again to finish")
       NotATag(bad) => stop(:refused, "{bad.text} isn't a tag's hexadecimal number")

@@ -441,3 +441,124 @@ test "updates agree with a plain list, even if they have to be run twice" (steps
     }
   })
 }
+
+// A table of `size` slots, with each of these records in the first empty slot of its search.
+fn table_of(size: Size, records: [Slot]) -> Slots {
+  var slots: Slots = List.filled(size, door.blank)
+  for slot in records {
+    var at = door.start(slot.record.tag, size)
+    while slots[at].flag is :active { at = (at + 1) % size }
+    slots[at] = slot
+  }
+
+  slots
+}
+
+fn with_slots(slots: Slots, scene: fn()) {
+  scenarios.run(main, autostart: false, files: [("t", layout.encode(slots))], scene)
+}
+
+const laundry = table_of(8, [active(0x0a1b_2c3d, 6, 22), active(0x1, 6, 22), active(0x12, 10, 18)])
+
+const march = "# Laundry, March\n0A1B2C3D 06:00-22:00  # flat 3\n\n5 10:00-18:00\r\n"
+  + "0001 10:00-18:00\nend  # of the register\n\n# checked\n"
+
+test "reconcile makes the door match the register, and a dry run only says so" with scenarios {
+  with_slots(laundry, () => {
+    write_file("r", march)
+    stdout = """
+      1 added, 1 changed, 1 removed, 0 hidden copies cleaned up
+      longest scan: 4 slots, was 4
+      11 writes in 11 rounds
+
+      """
+    expect run_command("reconcile t r {each("--dry-run", "-n")}") == CommandResult { stdout }
+    expect slots_on_disk() == laundry
+    expect run_command("reconcile t r --max-removals 1") == CommandResult { stdout }
+
+    shown = run_command("show t").stdout
+    expect shown == "00000001 10:00-18:00\n00000005 10:00-18:00\n0a1b2c3d 06:00-22:00\n"
+    nothing_to_do = """
+      0 added, 0 changed, 0 removed, 0 hidden copies cleaned up
+      longest scan: 4 slots, was 4
+      0 writes in 0 rounds
+
+      """
+    expect run_command("reconcile t - --max-removals 0", input: shown + "end\n")
+      == CommandResult { stdout: nothing_to_do }
+  })
+}
+
+test "a register that's cut off or has a bad line changes nothing" with scenarios {
+  with_slots(laundry, () => {
+    command = "reconcile t -{each("", " -n")}"
+    no_end = "the register may be cut off, since it needs `end` as its last line"
+    bad_line = "line 2: expected two different times, such as 07:00-22:00"
+    expect run_command(command, input: "0a1b2c3d 06:00-22:00\n5 10:00-18:00\n") == refusal(no_end)
+    expect run_command(command) == refusal(no_end)
+    expect run_command(command, input: "5 10:00-18:00\n{each("1 06:0", "end")}") == refusal(
+      "line 2: the register may be cut off, since it needs `end` and a final line ending"
+    )
+    expect run_command(command, input: "\n5 10-18\nend\n") == refusal(bad_line)
+    expect run_command(command, input: "\n5 10-18\n") == refusal("{bad_line}\ndoortable: {no_end}")
+    expect run_command("reconcile t missing") == refusal(`"missing": no such file or folder`)
+    expect slots_on_disk() == laundry
+  })
+}
+
+const twelve_tags = table_of(32, List.filled_by(12, index => active(u64(0x20 + index), 6, 22)))
+
+test "more than ten removals are refused, unless --max-removals allows them" with scenarios {
+  with_slots(twelve_tags, () => {
+    write_file("r", "25 06:00-22:00\nend\n")
+    expect run_command("reconcile t r{each("", " -n", " --max-removals 10")}")
+      == refusal("this would remove 11 of the door's tags, and --max-removals is 10")
+    expect run_command("reconcile t - -n", input: "25 06:00-22:00\n26 06:00-22:00\nend\n").exit_code
+      == 0
+    expect slots_on_disk() == twelve_tags
+
+    stdout = """
+      0 added, 0 changed, 11 removed, 0 hidden copies cleaned up
+      longest scan: 2 slots, was 4
+      25 writes in 5 rounds
+
+      """
+    expect run_command("reconcile t r --max-removals 11 --pause 0s") == CommandResult { stdout }
+  })
+}
+
+test "--max-removals is any number from 0 up, and only reconcile has it" with scenarios {
+  with_slots(laundry, () => {
+    expect run_command(
+      "reconcile t - --max-removals={each("-1", "1.5", "all", "")}",
+      input: "end\n",
+    ) == refusal("--max-removals has to be an integer from 0 up (see --help)")
+    expect run_command("update t - --max-removals 3").exit_code == 2
+    expect run_command("reconcile t - --max-removals {"9".repeat(40)}", input: "end\n").exit_code
+      == 0
+    expect run_command("show t") == CommandResult {}
+  })
+}
+
+test "a register's stranded tag is added again, and its last addition doesn't fit" with scenarios {
+  slots: Slots = [door.blank, active(4, 6, 22), active(9, 6, 22), door.blank, active(1, 6, 22)]
+  with_slots(slots, () => {
+    write_file("r", "6e 10:00-18:00\n9 10:00-18:00\n2 06:00-22:00\n1 06:00-22:00\nend\n")
+    stdout = """
+      2 added, 0 changed, 0 removed, 2 hidden copies cleaned up
+      longest scan: 3 slots, was 3
+      8 writes in 4 rounds
+
+      """
+    stderr = """
+      doortable: 00000004 06:00-22:00 was stranded
+      doortable: 00000009 06:00-22:00 was stranded
+      doortable: 00000002 won't fit
+
+      """
+    expect run_command("reconcile t r --max-removals 0")
+      == CommandResult { exit_code: 1, stdout, stderr }
+    expect run_command("show t").stdout
+      == "00000001 06:00-22:00\n00000009 10:00-18:00\n0000006e 10:00-18:00\n"
+  })
+}

@@ -5,9 +5,13 @@ import ./door { Slots, Tag, answer }
 import ./on_disk
 import ./plan { Plan }
 import ./planner
+import ./register { Register }
 import ./report
 import ./safety { answers_old_or_new, wanted }
 import ./table_file { was_read }
+
+// A register only becomes changes once the table has been read, under its lock.
+pub type Request = list(Changes) | register(Register, max_removals: Int)
 
 pub data Outcome { plan: Plan, no_room: List<Tag> }
 
@@ -24,6 +28,20 @@ pub spec fn is_right(before: Slots, asked: Changes, after: Slots, no_room: [Tag]
         some(:remove) | none => false
       }
     })
+}
+
+// Whether the door finds just the register's tags and hours in `after`, but for the tags in
+// `no_room`. Those are left as they were, in a table that has no room for what they need.
+pub spec fn is_reconciled(before: Slots, listed: Register, after: Slots, no_room: [Tag]) -> Bool {
+  (every tag: Tag {
+    answer(after, tag) == if no_room.has(tag) { answer(before, tag) } else { listed.hours.get(tag) }
+  })
+    and every tag in no_room {
+      listed.hours.get(tag) is some(hours) and match answer(before, tag) {
+        none => door.records(after).size >= after.size - 2
+        some(current) => current != hours and door.records(after).size > after.size - 2
+      }
+    }
 }
 
 fn prepare(slots: Slots, asked: Changes) -> Outcome {
@@ -56,27 +74,45 @@ fn prepare(slots: Slots, asked: Changes) -> Outcome {
   Outcome { plan: approved, no_room: admission.no_room }
 }
 
-// Whether this is the right outcome for the table that was read, and its plan makes only changes
-// that were asked for.
-pub spec fn is_for(outcome: Outcome, path: Path, asked: Changes) -> Bool {
-  was_read(path, outcome.plan.before)
-    and is_right(outcome.plan.before, asked, outcome.plan.after, outcome.no_room)
-    and every tag, change in outcome.plan.changes { asked.get(tag) == change }
+// Whether the plan makes only changes that were asked for.
+spec fn keeps_to(approved: Plan, request: Request) -> Bool {
+  every tag, change in approved.changes {
+    match request {
+      :list(asked) => asked.get(tag) == change
+      :register(listed, _) => listed.hours.get(tag) == change.hours()
+    }
+  }
+}
+
+// Whether this is the right outcome for the table that was read.
+pub spec fn is_for(outcome: Outcome, path: Path, request: Request) -> Bool {
+  was_read(path, outcome.plan.before) and keeps_to(outcome.plan, request) and match request {
+    :list(asked) => is_right(outcome.plan.before, asked, outcome.plan.after, outcome.no_room)
+    :register(listed, _) =>
+      is_reconciled(outcome.plan.before, listed, outcome.plan.after, outcome.no_room)
+  }
+}
+
+fn prepare_request(slots: Slots, request: Request) -> Outcome {
+  match request {
+    :list(asked) => prepare(slots, asked)
+    :register(listed, max_removals) => prepare(slots, listed.changes_for(slots, max_removals))
+  }
 }
 
 // Only needs permission to read the table.
-pub fn preview(path: Path, asked: Changes) -> Outcome {
+pub fn preview(path: Path, request: Request) -> Outcome {
   claim never uses table_file.Editor.carry_out
   claim never uses files except [table_file.read]
-  claim if succeeds { is_for(result, path, asked) }
+  claim if succeeds { is_for(result, path, request) }
   claim if succeeds { report.has_named_stranded(result.plan.before) }
 
-  outcome = prepare(table_file.read(path), asked)
+  outcome = prepare_request(table_file.read(path), request)
   report.name_stranded(outcome.plan.before)
   outcome
 }
 
-pub fn perform(path: Path, asked: Changes, pause: Duration) -> Outcome {
+pub fn perform(path: Path, request: Request, pause: Duration) -> Outcome {
   claim never uses files except [table_file.open_to_edit, table_file.Editor.carry_out]
 
   // A plan is only carried out on the bytes that it's safe for, and with the whole pause.
@@ -85,7 +121,7 @@ pub fn perform(path: Path, asked: Changes, pause: Duration) -> Outcome {
       and wait == pause
       and was_read(path, approved.before)
       and (every io.File.read_all(_, _) returned bytes { on_disk.is_safe_for(approved, bytes) })
-      and every tag, change in approved.changes { asked.get(tag) == change }
+      and keeps_to(approved, request)
   }
 
   // No stranded tag is wiped before it has been named.
@@ -96,7 +132,7 @@ pub fn perform(path: Path, asked: Changes, pause: Duration) -> Outcome {
   // The outcome is that of the one plan that was carried out, to its end.
   claim table_file.Editor.carry_out.calls.size <= 1
   claim if succeeds {
-    is_for(result, path, asked) and any table_file.Editor.carry_out(_, approved, _) returned _ {
+    is_for(result, path, request) and any table_file.Editor.carry_out(_, approved, _) returned _ {
       identical(approved, result.plan)
     }
   }
@@ -106,7 +142,7 @@ pub fn perform(path: Path, asked: Changes, pause: Duration) -> Outcome {
   claim fails table_file.CutShort or succeeds or report.name_stranded never called
 
   editor = table_file.open_to_edit(path)
-  outcome = prepare(editor.slots, asked)
+  outcome = prepare_request(editor.slots, request)
   report.name_stranded(outcome.plan.before)
   editor.carry_out(outcome.plan, pause)
   outcome
