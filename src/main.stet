@@ -218,10 +218,12 @@ fn update_table(table: Path, request: Request, options: Update) -> Exit {
   }
 
   if options.dry_run {
-    if request is :list(_) {
-      for line in report.writes(outcome.plan) { Console.print(line) }
+    details = match request {
+      :list(_) => report.writes(outcome.plan)
+      :register(_, _) => report.access_changes(outcome.plan)
     }
 
+    for line in details { Console.print(line) }
     for line in report.summary(outcome.plan) { Console.print(line) }
   } else {
     report_finished(outcome)

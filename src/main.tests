@@ -467,6 +467,9 @@ test "reconcile makes the door match the register, and a dry run only says so" w
   with_slots(laundry, () => {
     write_file("r", march)
     stdout = """
+      change 00000001 10:00-18:00  # was 06:00-22:00
+      add 00000005 10:00-18:00
+      remove 00000012  # was 10:00-18:00
       1 added, 1 changed, 1 removed, 0 hidden copies cleaned up
       longest scan: 4 slots, was 4
       11 writes in 11 rounds
@@ -517,13 +520,15 @@ test "more than ten removals are refused, unless --max-removals allows them" wit
       == 0
     expect slots_on_disk() == twelve_tags
 
-    stdout = """
+    lines = "012346789ab".char_list().map(digit => "remove 0000002{digit}  # was 06:00-22:00\n")
+    summary = """
       0 added, 0 changed, 11 removed, 0 hidden copies cleaned up
       longest scan: 2 slots, was 4
       25 writes in 5 rounds
 
       """
-    expect run_command("reconcile t r --max-removals 11 --pause 0s") == CommandResult { stdout }
+    expect run_command("reconcile t r --max-removals 11 --pause 0s")
+      == CommandResult { stdout: lines.join("") + summary }
   })
 }
 
@@ -545,6 +550,8 @@ test "a register's stranded tag is added again, and its last addition doesn't fi
   with_slots(slots, () => {
     write_file("r", "6e 10:00-18:00\n9 10:00-18:00\n2 06:00-22:00\n1 06:00-22:00\nend\n")
     stdout = """
+      add 00000009 10:00-18:00
+      add 0000006e 10:00-18:00
       2 added, 0 changed, 0 removed, 2 hidden copies cleaned up
       longest scan: 3 slots, was 3
       8 writes in 4 rounds
@@ -560,5 +567,16 @@ test "a register's stranded tag is added again, and its last addition doesn't fi
       == CommandResult { exit_code: 1, stdout, stderr }
     expect run_command("show t").stdout
       == "00000001 06:00-22:00\n00000009 10:00-18:00\n0000006e 10:00-18:00\n"
+  })
+}
+
+test "the lines are in order of number, even if that's not the order of their text" with scenarios {
+  with_table(". . . . .", () => {
+    input = "ffffffffffffffff 07:00-22:00\n100000000 22:00-06:00\nf0000000 00:00-24:00\nend\n"
+    expect run_command("reconcile t -", input).stdout.lines()[..3] == [
+      "add f0000000 00:00-24:00",
+      "add 100000000 22:00-06:00",
+      "add ffffffffffffffff 07:00-22:00",
+    ]
   })
 }

@@ -1,5 +1,7 @@
 // What an update prints.
-import ./door { Record, Slots, answer }
+import io
+import ./changes { Change }
+import ./door { Hours, Record, Slots, Tag, answer }
 import ./notation { hours_text, tag_text }
 import ./plan { Plan }
 
@@ -33,6 +35,32 @@ pub fn name_stranded(slots: Slots) {
     if slot.flag is :active and door.find(slots, slot.record.tag) is none {
       Log.line(stranded_line(slot.record))
     }
+  }
+}
+
+fn access_line(tag: Tag, change: Change, was: Hours?) -> Text {
+  line = match change {
+    :add(hours) => "add {tag_text(tag)} {hours_text(hours)}"
+    :change(hours) => "change {tag_text(tag)} {hours_text(hours)}"
+    :remove => "remove {tag_text(tag)}"
+  }
+
+  if was is some(hours) { "{line}  # was {hours_text(hours)}" } else { line }
+}
+
+// Who gains and loses access, in order of tag number.
+pub fn access_changes(plan: Plan) -> List<Text> {
+  plan.changes.entry_list()
+    .sorted_by(entry => entry.key.number)
+    .map(entry => access_line(entry.key, entry.value, door.find(plan.before, entry.key)))
+}
+
+// Console.print would hold the lines back for a kill to lose, and change the exit code if it
+// failed.
+pub fn announce(plan: Plan) {
+  if plan.changes.is_empty() { return }
+  io.write_stdout(access_changes(plan).join("\n") + "\n") catch e {
+    Log.line("doortable: the changes will be made, but their list was lost: {e}")
   }
 }
 

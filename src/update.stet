@@ -144,6 +144,7 @@ pub fn perform(path: Path, request: Request, pause: Duration) -> Outcome {
   editor = table_file.open_to_edit(path)
   outcome = prepare_request(editor.slots, request)
   report.name_stranded(outcome.plan.before)
+  if request is :register(_, _) { report.announce(outcome.plan) }
   editor.carry_out(outcome.plan, pause)
   outcome
 }

@@ -20,6 +20,9 @@ UPDATES = [
     ("update door.tab - --pause 0s", "remove 1\nremove 9\nchange 2 08:00-20:00\n", 0),
     ("update door.tab - --pause 0s", "change 2 08:00-20:00\nadd 3 07:00-22:00\n", 1),
     ("update door.tab - --pause 0s", "remove 1\nchange 9 08:00-20:00\n", 2),
+    ("reconcile door.tab - --pause 0s", "2 08:00-20:00\n5 07:00-22:00\nend\n", 0),
+    ("reconcile door.tab - --pause 0s", "2 08:00-20:00\n3 07:00-22:00\n5 07:00-22:00\nend\n", 1),
+    ("reconcile door.tab - --max-removals 1", "end\n", 2),
 ]
 
 # A record for the first slot. Tag 5's search starts at the last one, which is empty, so each update
@@ -27,7 +30,7 @@ UPDATES = [
 STRANDED = struct.pack(">B3xHHQ", 1, 360, 1320, 5)
 
 # These do nothing but print, so they have to fail if they can't.
-READERS = ["show door.tab", "find door.tab 1", "tidy door.tab --dry-run"]
+READERS = ["show door.tab", "find door.tab 1", "tidy door.tab --dry-run", "reconcile door.tab r -n"]
 READER_CODES = {"working": 0, "full": 101, "closed": 101, "unread": -signal.SIGPIPE}
 
 
@@ -57,6 +60,7 @@ def main():
     before = bytearray(TABLE.read_bytes())
     before[16:32] = STRANDED
     TABLE.write_bytes(before)
+    Path("r").write_text("end\n")
 
     for command, out, err in itertools.product(READERS, STREAMS, STREAMS):
         code = run(command, out=out, err=err)

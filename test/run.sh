@@ -63,6 +63,11 @@ expect_exit 0 sh -c 'echo "add 1 07:00-22:00" | "$PROGRAM" update logged.tab - >
 expect_text err 'the summary was lost'
 expect_exit 0 "$PROGRAM" find logged.tab 1
 
+# So is a reconcile, even if it can't say who loses access.
+expect_exit 0 sh -c 'echo end | "$PROGRAM" reconcile logged.tab - > /dev/full'
+expect_text err 'their list was lost'
+expect_exit 1 "$PROGRAM" find logged.tab 1
+
 # Runs a command that has to take at least $1 milliseconds on the real clock.
 expect_slow() {
   least_ms=$1
