@@ -1,7 +1,10 @@
 # Notes
 
 ## Open questions
-None.
+- **May a register keep hours that a list of changes can't give,** such as `00:00-00:00`? Its hours
+  are as in a list, but what `show` prints is a register too, and another program may have stored
+  any. We accept such a line only if the door finds just those hours for that tag already. Otherwise
+  it's a bad line, which is found once the table has been read, after the register's other mistakes.
 
 ## Rules that must always hold
 1. My tag keeps working. After every write, and after a kill or a power cut, a tag that stays finds

@@ -580,3 +580,25 @@ test "the lines are in order of number, even if that's not the order of their te
     ]
   })
 }
+
+test "what show prints is a register, whatever hours the table has" (tag: Tag, hours: Hours)
+    with scenarios {
+  slots = table_of(4, [Slot { flag: :active, record: Record { tag, hours } }])
+  with_slots(slots, () => {
+    result = run_command("reconcile t -", input: run_command("show t").stdout + "end\n")
+    expect result.exit_code == 0 and result.stdout.starts_with("0 added, 0 changed, 0 removed")
+    expect slots_on_disk() == slots
+  })
+}
+
+test "a register can keep hours that a list couldn't give, but never gives them" with scenarios {
+  slots = table_of(8, [active(1, 0, 0), active(2, 6, 22)])
+  with_slots(slots, () => {
+    line = each("1 07:00-07:00", "2 00:00-00:00", "3 00:00-00:00", "2 06:00-25:00")
+    expect run_command("reconcile t - --max-removals 0", input: "\n{line}\nend\n")
+      == refusal("line 2: expected two different times, such as 07:00-22:00")
+    expect slots_on_disk() == slots
+    expect run_command("reconcile t -", input: "1 00:00-00:00\nend\n").exit_code == 0
+    expect run_command("show t").stdout == "00000001 00:00-00:00\n"
+  })
+}

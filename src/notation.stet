@@ -28,3 +28,16 @@ pub fn parse_hours(text: Str) -> Hours? {
 fn time_text(minutes: Int) -> Text { "{(minutes / 60).zero_pad(2)}:{(minutes % 60).zero_pad(2)}" }
 
 pub fn hours_text(hours: Hours) -> Text { "{time_text(hours.from)}-{time_text(hours.until)}" }
+
+fn parse_stored_time(text: Str) -> u16? {
+  (hour, some(minute)) = text.cut(':') else return none
+  (hours, minutes) = (try u16.of(try hour.parse_digits(10)), try u8.of(try minute.parse_digits(10)))
+  u16.of(Int(hours) * 60 + minutes)
+}
+
+// Reads whatever `hours_text` writes, since another program may have stored any two numbers.
+pub fn parse_stored_hours(text: Str) -> Hours? {
+  (first, some(second)) = text.cut('-') else return none
+  hours = Hours { from: try parse_stored_time(first), until: try parse_stored_time(second) }
+  if hours_text(hours) == text { hours } else { none }
+}

@@ -26,3 +26,15 @@ test "a tag reads back" (tag: Tag) { expect parse_tag(tag_text(tag)) == tag }
 test "every time of day reads back" {
   for minutes in 0..=minutes_per_day { expect parse_time(time_text(minutes)) == u16(minutes) }
 }
+
+test "any stored hours read back" (hours: Hours) {
+  expect parse_stored_hours(hours_text(hours)) == hours
+}
+
+test parse_stored_hours {
+  "00:00-00:00"   => Hours { from: 0, until: 0 }
+  "24:00-1092:15" => Hours { from: 1440, until: 65535 }
+  "24:00-1092:16" => none
+  "07:60-22:00"   => none
+  "7:00-22:00"    => none
+}
