@@ -208,8 +208,9 @@ table Pause | option: Str    | ms: Int {
 
 test "the table rests for the whole pause before and after each round" with scenarios {
   with_table("x a0=7 . .", () => {
-    command = each("tidy t", "update t none")
+    command = each("tidy t", "update t none", "reconcile t same")
     write_file("none", "")
+    write_file("same", run_command("show t").stdout + "end\n")
     disk_time = time_states("{command} --pause 0s")
 
     pause = each(Pause.all)
@@ -244,6 +245,7 @@ test "whatever fails, a tag has its old hours or its new ones" with scenarios {
 table Concurrent | arguments: Str {
   swap_for_4     | "update t four"
   swap_for_5     | "update t five"
+  reconcile      | "reconcile t register"
   tidy           | "tidy t"
   show           | "show t"
 }
@@ -255,6 +257,7 @@ test "two commands at once act as if one ran after the other" (
   with_three_tags(() => {
     write_file("four", "remove 1\nadd 4 09:00-12:00\nchange 2 08:00-20:00\n")
     write_file("five", "remove 1\nadd 5 09:00-12:00\nchange 2 06:00-20:00\n")
+    write_file("register", "2 07:00-22:00\n3 09:00-12:00\n6 09:00-12:00\nend\n")
     check_concurrent(first.arguments, second.arguments)
   })
 }
@@ -600,5 +603,153 @@ test "a register can keep hours that a list couldn't give, but never gives them"
     expect slots_on_disk() == slots
     expect run_command("reconcile t -", input: "1 00:00-00:00\nend\n").exit_code == 0
     expect run_command("show t").stdout == "00000001 00:00-00:00\n"
+  })
+}
+
+test "a reconcile compares with the table as an update that got in first leaves it" with scenarios {
+  with_three_tags(() => {
+    write_file("c", "remove 1\nadd 4 09:00-12:00\n")
+    write_file("r", "1 07:00-22:00\n2 07:00-22:00\n3 07:00-22:00\nend\n")
+    _ = start_command("update t c")
+    wait(each(20ms, 120ms))
+    if each(true, false) {
+      expect run_command("reconcile t r --max-removals 0")
+        == refusal("this would remove 1 of the door's tags, and --max-removals is 0")
+    } else {
+      expect run_command("reconcile t r{each("", " -n")}").stdout
+        .starts_with("add 00000001 07:00-22:00\nremove 00000004  # was 09:00-12:00\n1 added")
+    }
+  })
+}
+
+test "a reconcile that's waiting for its register doesn't hold up show" with scenarios {
+  with_three_tags(() => {
+    command = start_command("reconcile t -")
+    wait(1s)
+    expect run_command("show t").exit_code == 0 and command.exit_code() is none
+  })
+}
+
+// This model of a reconcile is written from README.md. It has each tag's hours as they're printed.
+type Listing = Map<Int, Text>
+data Reconciled { after: Listing, removals: Int, lines: Text = "", no_room: Text = "" }
+
+fn shown_listing() -> Listing {
+  shown = run_command("show t").stdout
+  Map.of(shown.lines(), line => (Int(line[7] - '0'), "{line[9..]}"))
+}
+
+fn reconciled(before: Listing, listed: Listing, capacity: Int) -> Reconciled {
+  var after = copy before
+  after.retain((number, _) => listed.has(number))
+  var model = Reconciled { after, removals: before.size - after.size }
+  for number, hours in listed {
+    if before.get(number) == hours { continue }
+    if model.after.size + (if before.has(number) { 0 } else { 1 }) <= capacity {
+      model.after[number] = hours
+    } else {
+      model.no_room.add("doortable: 0000000{number} won't fit\n")
+    }
+  }
+
+  for number in 1..=6 {
+    model.lines.add(match (before.get(number), model.after.get(number)) {
+      (none, some(now)) => "add 0000000{number} {now}\n"
+      (some(was), none) => "remove 0000000{number}  # was {was}\n"
+      (some(was), some(now)) if was != now => "change 0000000{number} {now}  # was {was}\n"
+      else => ""
+    })
+  }
+
+  model
+}
+
+// The list of changes that the caretaker would have worked out.
+fn changes_by_hand(before: Listing, listed: Listing) -> Text {
+  var list = ""
+  for number, hours in listed {
+    if before.get(number) == hours { continue }
+    list.add("{if before.has(number) { "change" } else { "add" }} {number} {hours}\n")
+  }
+
+  for number, _ in before {
+    if not listed.has(number) { list.add("remove {number}\n") }
+  }
+
+  list
+}
+
+// Writes a random register to the file "r". Some of its tags keep the hours that they have.
+fn write_random_register(edit rng: random.Rng, before: Listing) -> Listing {
+  var numbers: List<Int> = [1, 2, 3, 4, 5, 6]
+  rng.shuffle(edit numbers)
+  listed = Map.of(numbers[..rng.below(7)], number => {
+    if before.get(number) is some(hours) and rng.below(2) == 0 {
+      (number, copy hours)
+    } else {
+      (number, "09:00-12:00")
+    }
+  })
+
+  write_file("r", listed.map((number, hours) => "{number} {hours}\n").join("") + "end\n")
+  listed
+}
+
+test "a reconcile agrees with a plain list, and with an update of the same changes" (seed: Int)
+    with scenarios {
+  var rng = random.new(seed)
+  slots = random_table(edit rng)
+  with_slots(slots, () => {
+    before = shown_listing()
+    listed = write_random_register(edit rng, before)
+    model = reconciled(before, listed, slots.size - 2)
+    limit = rng.below(4)
+    dry = run_command("reconcile t r --max-removals {limit} --dry-run")
+    expect slots_on_disk() == slots
+    real = run_command("reconcile t r --max-removals {limit}")
+    expect dry == real
+    if model.removals > limit {
+      expect real == refusal(
+        "this would remove {model.removals} of the door's tags, and --max-removals is {limit}"
+      )
+      expect slots_on_disk() == slots
+      return
+    }
+
+    expect shown_listing() == model.after
+    expect real.exit_code == if model.no_room.is_empty() { 0 } else { 1 }
+    expect real.stderr == stranded_lines(slots) + model.no_room
+
+    write_file("same", layout.encode(slots))
+    by_hand = run_command("update same -", input: changes_by_hand(before, listed))
+    expect real.stdout == model.lines + by_hand.stdout
+    expect read_file_bytes("t") == read_file_bytes("same")
+  })
+}
+
+test "a reconcile that's cut short has printed its lines, and a second run finishes it" (
+  seed: Int,
+  is_killed: Bool,
+) with scenarios {
+  var rng = random.new(seed)
+  slots = random_table(edit rng)
+  with_slots(slots, () => {
+    before = shown_listing()
+    model = reconciled(before, write_random_register(edit rng, before), slots.size - 2)
+    arguments = "reconcile t r --max-removals {model.removals} --pause 2ms"
+    command = start_command(arguments)
+    for _ in 0..rng.below(60) {
+      wait(1ms)
+      expect slots_on_disk() == slots or command.stdout().starts_with(model.lines)
+    }
+
+    if is_killed { command.signal(:kill) } else { power_loss() }
+    seen = shown_listing()
+    for number in 1..=6 {
+      expect seen.get(number) == before.get(number) or seen.get(number) == model.after.get(number)
+    }
+
+    expect run_command(arguments).exit_code == if model.no_room.is_empty() { 0 } else { 1 }
+    expect shown_listing() == model.after
   })
 }
