@@ -9,6 +9,7 @@ lines() {
 }
 
 # Adds $2 tags to a table of $1 slots, and then removes a tenth and changes all the others.
+# A register then brings that tenth back in place of another, and changes the hours again.
 try_size() {
   rm -f door.tab
   "$PROGRAM" create door.tab --slots "$1"
@@ -25,6 +26,16 @@ try_size() {
   "$PROGRAM" show door.tab > shown
   cmp expected shown
   [ "$("$PROGRAM" find door.tab "$2")" = 08:00-20:00 ]
+
+  { "$PROGRAM" show door.tab && echo end; } | "$PROGRAM" reconcile door.tab - > printed
+  grep -qx '0 writes in 0 rounds' printed
+
+  lines "" 1 $(($2 - tenth)) " 09:00-21:00" | cut -c 2- > expected
+  { cat expected && echo end; } > register
+  "$PROGRAM" reconcile door.tab register --pause 0s --max-removals "$tenth" > printed
+  [ "$(wc -l < printed)" = $(($2 + 3)) ]
+  "$PROGRAM" show door.tab > shown
+  cmp expected shown
 }
 
 try_size 4194304 100000

@@ -1,5 +1,5 @@
 #!/usr/bin/env python3
-"""Runs updates, and kills some, under a door that keeps the file open and searches it nonstop.
+"""Runs updates and reconciles, and kills some, under a door that searches its open file nonstop.
 
 The door here is written from README.md, and shares no code with the program.
 """
@@ -13,6 +13,7 @@ PROGRAM = os.environ["PROGRAM"]
 SLOTS = 13
 PAUSE_MS = 4
 TAGS = [0x04A1B2C3 + 7919 * n * n for n in range(16)]
+COMMANDS = ["update door.tab changes", "reconcile door.tab register"]
 rng = random.Random(1)
 
 
@@ -44,9 +45,9 @@ def choose_changes(old):
     return lines, new
 
 
-def watch_update(table, old, new, kill_after=None):
+def watch_update(table, arguments, old, new, kill_after=None):
     """Searches until an update ends, and returns how many answers it checked."""
-    command = [PROGRAM, "update", "door.tab", "changes", "--pause", f"{PAUSE_MS}ms"]
+    command = [PROGRAM, *arguments, "--pause", f"{PAUSE_MS}ms"]
     checked, started = 0, time.monotonic()
     with subprocess.Popen(command, stdout=subprocess.DEVNULL, stderr=subprocess.DEVNULL) as update:
         while update.poll() is None:
@@ -67,16 +68,21 @@ def main():
     subprocess.run([PROGRAM, "create", "door.tab", "--slots", str(SLOTS)], check=True)
     table = os.open("door.tab", os.O_RDONLY)
     old, checked = {}, 0
-    for _ in range(40):
+    for turn in range(80):
         lines, new = choose_changes(old)
         with open("changes", "w") as changes:
             changes.writelines(lines)
+        with open("register", "w") as register:
+            for tag, (opens, _) in new.items():
+                register.write(f"{tag:x} {opens // 60:02}:00-22:00\n")
+            register.write("end\n")
 
-        checked += watch_update(table, old, new, kill_after=rng.uniform(0, 0.1))
+        arguments = COMMANDS[turn % 2].split()
+        checked += watch_update(table, arguments, old, new, kill_after=rng.uniform(0, 0.1))
         for tag in TAGS:
             assert search(table, tag) in (old.get(tag), new.get(tag)), f"{tag:x} after a kill"
 
-        checked += watch_update(table, old, new)
+        checked += watch_update(table, arguments, old, new)
         for tag in TAGS:
             assert search(table, tag) == new.get(tag), f"{tag:x} after the second run"
         flags = os.pread(table, 16 * SLOTS, 16)[::16]

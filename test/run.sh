@@ -43,7 +43,9 @@ expect_text err 'larger than a table'
 # This is an empty table of 4,194,305 slots, as an earlier version could make.
 printf 'DOORTAB1\000\100\000\001' > huge
 truncate -s $((16 + 16 * 4194305)) huge
-for command in "show huge" "find huge 1" "tidy huge" "tidy huge -n" "update huge /dev/null"; do
+echo end > nobody
+for command in "show huge" "find huge 1" "tidy huge" "tidy huge -n" "update huge /dev/null" \
+  "reconcile huge nobody"; do
   expect_exit 2 "$PROGRAM" $command
   expect_text err 'larger than a table of 4194304 slots'
 done
