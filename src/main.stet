@@ -141,6 +141,13 @@ fn read_changes(file: cli.FileOrDash) -> Changes {
 }
 
 fn read_register(file: cli.FileOrDash) -> Register {
+  // No register is taken from a file that stops before its `end`, or partway through a line.
+  claim if succeeds {
+    io.Reader.read_all.calls.size == 1 and every io.Reader.read_all(_, _) returned bytes {
+      bytes.last() == '\n' and register.has_end(bytes)
+    }
+  }
+
   register.parse(io.reader_or_stdin(file.path()).read_all())
 }
 
@@ -286,8 +293,9 @@ fn main() -> u8 {
   claim result != 2 or table_file.Editor.carry_out never called
   claim result >= 2 or table_file.Editor.carry_out never failed
 
-  // A refused update names no stranded tag.
+  // A refused update names no stranded tag, and lists no change.
   claim result != 2 or report.name_stranded never called
+  claim result != 2 or report.announce never called
 
   // An update only gives 0 or 1 once it has been made, and then 0 means that every tag fitted.
   claim result >= 2

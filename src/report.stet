@@ -50,16 +50,30 @@ fn access_line(tag: Tag, change: Change, was: Hours?) -> Text {
 
 // Who gains and loses access, in order of tag number.
 pub fn access_changes(plan: Plan) -> List<Text> {
+  claim result.size == plan.changes.size
+  claim every tag, change in plan.changes {
+    result.has(access_line(tag, change, answer(plan.before, tag)))
+  }
+
   plan.changes.entry_list()
     .sorted_by(entry => entry.key.number)
     .map(entry => access_line(entry.key, entry.value, door.find(plan.before, entry.key)))
 }
 
+// Whether the plan's lines were given to standard output, which may not have taken them.
+pub spec fn has_announced(plan: Plan) -> Bool {
+  plan.changes.is_empty() or io.write_stdout(access_text(plan).bytes) called
+}
+
+fn access_text(plan: Plan) -> Text { access_changes(plan).join("\n") + "\n" }
+
 // Console.print would hold the lines back for a kill to lose, and change the exit code if it
 // failed.
 pub fn announce(plan: Plan) {
+  claim has_announced(plan)
+
   if plan.changes.is_empty() { return }
-  io.write_stdout(access_changes(plan).join("\n") + "\n") catch e {
+  io.write_stdout(access_text(plan)) catch e {
     Log.line("doortable: the changes will be made, but their list was lost: {e}")
   }
 }

@@ -74,13 +74,12 @@ fn prepare(slots: Slots, asked: Changes) -> Outcome {
   Outcome { plan: approved, no_room: admission.no_room }
 }
 
-// Whether the plan makes only changes that were asked for.
+// Whether the plan makes only changes that were asked for, and no more removals than are allowed.
 spec fn keeps_to(approved: Plan, request: Request) -> Bool {
-  every tag, change in approved.changes {
-    match request {
-      :list(asked) => asked.get(tag) == change
-      :register(listed, _) => listed.hours.get(tag) == change.hours()
-    }
+  match request {
+    :list(asked) => every tag, change in approved.changes { asked.get(tag) == change }
+    :register(listed, max_removals) => not listed.is_refused(approved.before, max_removals)
+      and every tag, change in approved.changes { listed.hours.get(tag) == change.hours() }
   }
 }
 
@@ -93,10 +92,24 @@ pub spec fn is_for(outcome: Outcome, path: Path, request: Request) -> Bool {
   }
 }
 
+fn prepare_register(slots: Slots, listed: Register, max_removals: Int) -> Outcome {
+  claim fails == listed.is_refused(slots, max_removals)
+  claim if succeeds { result.plan.before == slots }
+  claim if succeeds {
+    is_reconciled(slots, listed, result.plan.after, result.no_room)
+  }
+
+  claim if succeeds {
+    every tag, change in result.plan.changes { listed.hours.get(tag) == change.hours() }
+  }
+
+  prepare(slots, listed.changes_for(slots, max_removals))
+}
+
 fn prepare_request(slots: Slots, request: Request) -> Outcome {
   match request {
     :list(asked) => prepare(slots, asked)
-    :register(listed, max_removals) => prepare(slots, listed.changes_for(slots, max_removals))
+    :register(listed, max_removals) => prepare_register(slots, listed, max_removals)
   }
 }
 
@@ -129,6 +142,11 @@ pub fn perform(path: Path, request: Request, pause: Duration) -> Outcome {
     report.has_named_stranded(approved.before)
   }
 
+  // Nobody loses access by a register before that has been printed.
+  claim before table_file.Editor.carry_out(_, approved, _) {
+    request is :list(_) or report.has_announced(approved)
+  }
+
   // The outcome is that of the one plan that was carried out, to its end.
   claim table_file.Editor.carry_out.calls.size <= 1
   claim if succeeds {
@@ -140,6 +158,7 @@ pub fn perform(path: Path, request: Request, pause: Duration) -> Outcome {
   // Any other failure comes before the first write, and before any tag is named.
   claim fails table_file.CutShort or succeeds or table_file.Editor.carry_out never called
   claim fails table_file.CutShort or succeeds or report.name_stranded never called
+  claim fails table_file.CutShort or succeeds or report.announce never called
 
   editor = table_file.open_to_edit(path)
   outcome = prepare_request(editor.slots, request)
@@ -160,6 +179,55 @@ pub proof fn a_second_run_is_not_refused(
   require every tag, change in planned { asked.get(tag) == change }
   require answers_old_or_new(before, planned, seen)
   claim not changes.has_conflict(seen, asked)
+}
+
+// Wherever a reconcile was cut short, nobody who stays is locked out, no stranger has got in, and
+// the same register and limit aren't refused the next time.
+pub proof fn a_reconcile_can_be_cut_short(
+  approved: Plan,
+  listed: Register,
+  max_removals: Int,
+  seen: Slots,
+) {
+  require keeps_to(approved, :register(listed, max_removals))
+  require answers_old_or_new(approved.before, approved.changes, seen)
+  claim every tag, _ in listed.hours {
+    answer(approved.before, tag) is none or answer(seen, tag) is not none
+  }
+
+  claim every tag: Tag {
+    answer(seen, tag) == answer(approved.before, tag) or answer(seen, tag) == listed.hours.get(tag)
+  }
+
+  claim not listed.is_refused(seen, max_removals)
+
+  prove every tag: Tag {
+    answer(seen, tag) == answer(approved.before, tag) or answer(seen, tag) == listed.hours.get(tag)
+  }
+
+  removals_never_grow(listed, approved.before, seen)
+}
+
+proof fn removals_never_grow(listed: Register, before: Slots, seen: Slots) {
+  require every tag: Tag {
+    listed.hours.has(tag) or answer(seen, tag) is none or answer(before, tag) is not none
+  }
+
+  claim listed.removals(seen) <= listed.removals(before)
+
+  left = door.records(seen).filter(record => not listed.hours.has(record.tag))
+  at_first = door.records(before).filter(record => not listed.hours.has(record.tag))
+  prove left.all_distinct(record => record.tag)
+  prove every record in left {
+    not listed.hours.has(record.tag) and answer(seen, record.tag) == record.hours
+  }
+
+  prove every record in left { answer(before, record.tag) is not none }
+  prove every record in left {
+    any earlier in at_first { earlier.tag == record.tag }
+  }
+
+  pigeonhole(left, record => record.tag, at_first.map(record => record.tag))
 }
 
 // The room that `admit` works out beforehand is the room that the finished table has.
