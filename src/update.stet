@@ -217,12 +217,10 @@ proof fn removals_never_grow(listed: Register, before: Slots, seen: Slots) {
 
   left = door.records(seen).filter(record => not listed.hours.has(record.tag))
   at_first = door.records(before).filter(record => not listed.hours.has(record.tag))
-  prove left.all_distinct(record => record.tag)
   prove every record in left {
     not listed.hours.has(record.tag) and answer(seen, record.tag) == record.hours
   }
 
-  prove every record in left { answer(before, record.tag) is not none }
   prove every record in left {
     any earlier in at_first { earlier.tag == record.tag }
   }
