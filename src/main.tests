@@ -753,3 +753,12 @@ test "a reconcile that's cut short has printed its lines, and a second run finis
     expect shown_listing() == model.after
   })
 }
+
+test "a table of one or two slots is read, and its tags can be removed" with scenarios {
+  with_slots(table_of(each(1, 2), [active(1, 6, 22)]), () => {
+    expect run_command("show t") == CommandResult { stdout: "00000001 06:00-22:00\n" }
+    result = run_command("reconcile t -", input: "2 06:00-22:00\nend\n")
+    expect result.exit_code == 1 and result.stderr == "doortable: 00000002 won't fit\n"
+    expect run_command("show t") == CommandResult {}
+  })
+}

@@ -107,6 +107,11 @@ fn prepare_register(slots: Slots, listed: Register, max_removals: Int) -> Outcom
 }
 
 fn prepare_request(slots: Slots, request: Request) -> Outcome {
+  claim fails == match request {
+    :list(asked) => changes.has_conflict(slots, asked)
+    :register(listed, max_removals) => listed.is_refused(slots, max_removals)
+  }
+
   match request {
     :list(asked) => prepare(slots, asked)
     :register(listed, max_removals) => prepare_register(slots, listed, max_removals)
