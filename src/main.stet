@@ -295,7 +295,7 @@ fn main() -> u8 {
 
   // A refused update names no stranded tag, and lists no change.
   claim result != 2 or report.name_stranded never called
-  claim result != 2 or report.announce never called
+  claim result != 2 or report.access_changes never called
 
   // An update only gives 0 or 1 once it has been made, and then 0 means that every tag fitted.
   claim result >= 2
@@ -316,9 +316,9 @@ fn main() -> u8 {
         if cut.bad_line is some(line) { Log.line("doortable: {describe(line)}") }
         stop(:refused, "the register may be cut off, since it needs `end` as its last line")
       }
-      register.TooManyRemovals(removals) => stop(
+      register.TooManyRemovals(over) => stop(
         :refused,
-        "this would remove {removals.count} of the door's tags, and --max-removals is {removals.limit}",
+        "this would remove {over.count} of the door's tags, and --max-removals is {over.limit}",
       )
       table_file.CutShort(cut) =>
         stop(:cut_short, "{cut.cause}; the table still works, so run this again to finish")

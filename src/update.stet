@@ -163,7 +163,7 @@ pub fn perform(path: Path, request: Request, pause: Duration) -> Outcome {
   // Any other failure comes before the first write, and before any tag is named.
   claim fails table_file.CutShort or succeeds or table_file.Editor.carry_out never called
   claim fails table_file.CutShort or succeeds or report.name_stranded never called
-  claim fails table_file.CutShort or succeeds or report.announce never called
+  claim fails table_file.CutShort or succeeds or report.access_changes never called
 
   editor = table_file.open_to_edit(path)
   outcome = prepare_request(editor.slots, request)
