@@ -39,6 +39,7 @@ What's said of an update goes for a reconcile too.
 - A register's last line needs its LF too, even if it's `end`, which is in lower case. If a register
   has a bad line and no `end`, both are reported.
 - A reconcile reads its whole register before it waits for the table, and compares the two after.
+- A reconcile's summary is that of an update whose list has the changes in the register's order.
 - Removals make room first, wherever they are in the list, and additions take it in their order.
 - A table that another program filled past our limit gets no new hours until enough tags go.
 - After a kill, a tag's true hours are those that the door finds. A stranded tag counts as missing.

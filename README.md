@@ -26,6 +26,8 @@ kill, run the same update again.
 
 A table has from 3 to 4,194,304 slots, and holds two tags fewer than it has slots. `create` refuses
 any other size. The other commands refuse a file of more than 67,108,880 bytes without reading it.
+Lists and registers have no size limit. They're held in memory, so a huge file that's given as one
+can use it all up, with nothing changed.
 
 A list that isn't empty has to end in LF, even after a comment. Otherwise it may have been cut off,
 so it's refused. **A list that's cut exactly between two lines can't be told from a whole one**, and
@@ -51,6 +53,36 @@ standard error can't be written, the update still goes on.
 
 If someone has already replaced the file, restart the door once, since it still has the old one.
 
+## Matching a register
+`doortable reconcile TABLE REGISTER` works out the changes itself, from a register of everyone who
+may use the laundry. It adds the tags that the door doesn't find, changes hours that differ, and
+removes every other tag. A REGISTER of `-` is standard input.
+
+    $ printf '04a1b2c3 06:00-22:00  # flat 3\n5 10:00-18:00\nend\n' > register
+    $ doortable reconcile door.tab register
+    add 00000005 10:00-18:00
+    change 04a1b2c3 06:00-22:00  # was 08:00-20:00
+    1 added, 1 changed, 0 removed, 0 hidden copies cleaned up
+    longest scan: 2 slots, was 2
+    9 writes in 9 rounds
+
+Each line has a tag and its hours, written as in a list of changes, and a tag may appear only once.
+A bad line refuses the whole register. It has to close with the line `end`, after which only
+comments and blank lines may come. One without it may have been cut off, so it's refused. `end`
+alone means nobody. To start a register, run `{ doortable show door.tab && echo end; } > register`.
+
+**A run that would remove more than 10 tags is refused**, in case the register is another
+building's. `--max-removals N` sets another limit, from 0 up. Only tags that the door finds count. A
+refused run changes nothing, prints nothing on standard output, and names no stranded tag.
+
+Before its first write, it prints a line for each change to be made, in order of tag number. A
+removal's is like `remove 00000012  # was 10:00-18:00`, and a tag that won't fit has none. If they
+can't be printed, it warns and goes on. The summary follows once it has finished. `--dry-run` or
+`-n` prints the same, gives the same exit code, and writes nothing.
+
+The rest is as for an update, and the table is compared once the run has it to itself. Additions get
+room in the register's order. A stranded tag is named, and added again if it's in the register.
+
 ## How it works
 An update is a series of *rounds*, whose writes are safe to land in any order. Each is followed by a
 sync, and by a pause of 50 ms so that a search in progress ends before the next round.
@@ -66,7 +98,8 @@ change one tag's hours at a time, so changing all 510 tags in 512 slots takes ov
 and all 4,094 in 4,096 about half an hour. Other runs wait meanwhile, so **give a table twice as
 many slots as tags**. Then changing 510 takes about a second, and half a million under 20 seconds.
 Each command holds the whole table in memory, which is about 50 MB for a million slots, besides the
-changes and their plan. Changing two million tags in the largest table takes 40 seconds and 1 GB.
+changes and their plan. Changing two million tags in the largest table takes 40 seconds and 1 GB,
+and about a fifth more of each by a register.
 
 ## The file
 This is the door's format. Numbers are big-endian.
@@ -99,6 +132,20 @@ then whichever of a round's writes have landed, and whatever a half-written reco
 - A list conflicts with the table exactly when it adds a tag that has other hours, or changes a
   missing one. A list that didn't conflict still doesn't after its update is cut short.
 
+**A register.** What's proved of an update holds for a reconcile too.
+- After a reconcile that exits with 0, the door finds exactly the tags that were read from the
+  register, each with its hours. With 1, those that didn't fit are as they were, and the rest match.
+- A register is only taken from a file that ends in LF and has an `end` line. Which lines count as
+  `end`, and reading the others, are only tested.
+- No plan is carried out if the table, as it was read under the lock, has more tags to remove than
+  the limit that was read from the command line, which is 10 by default. The comparison refuses
+  nothing else, but for hours that a list couldn't give and that the door doesn't have already.
+- Wherever a reconcile is cut short, each tag finds its old hours or the register's, so one that's
+  in both still works. The same register and limit aren't refused by the comparison the next time.
+- Each change has a line, and the lines' text is given to standard output before the first write. A
+  refused run makes no such lines. Their wording and order, joining them into that text, and that
+  it has left the program by then are only tested.
+
 **The file.**
 - A file's bytes are accepted exactly when they have the layout above, whatever is in place of the
   zeros, and from 1 to 4,194,304 slots. They're read as that says. The starting slot follows the
@@ -128,8 +175,11 @@ then whichever of a round's writes have landed, and whatever a half-written reco
 - That the planner always finds a plan that passes, and leaves the table tidy. The tests try all
   tables of four slots over six kinds of slot, and random ones after kills.
 - That a second run ends with the same tags and hours as an unbroken one.
-- Reading the options and the list of changes, the wording of all output, what `show` and `find`
-  print, and the other exit codes. The whole program is compared with a plain list of tags.
+- Reading the options, the list of changes and the register, the wording of all output, what `show`
+  and `find` print, and the other exit codes. The whole program is compared with a plain list of
+  tags.
+- That a reconcile's additions get room in the register's order, that its summary is an update's,
+  that its dry run prints the same, and that what `show` prints is a register.
 - That an update goes on, and keeps its exit code, when its output is lost.
 - That the largest table works, and that a larger size or file gives exit code 2 and the limit.
 - That the locks keep two runs apart.
