@@ -1,10 +1,7 @@
 # Notes
 
 ## Open questions
-- **May a register keep hours that a list of changes can't give,** such as `00:00-00:00`? Its hours
-  are as in a list, but what `show` prints is a register too, and another program may have stored
-  any. We accept such a line only if the door finds just those hours for that tag already. Otherwise
-  it's a bad line, which is found once the table has been read, after the register's other mistakes.
+None.
 
 ## Rules that must always hold
 1. My tag keeps working. After every write, and after a kill or a power cut, a tag that stays finds
@@ -23,25 +20,41 @@
 11. A register that's cut off before its `end`, or would remove too many tags, changes nothing.
 12. No reconcile writes before it has printed who gains and loses access, unless standard output
     can't be written.
+13. After an update that exits with 0, the door finds a replacement's NEW and not its OLD. If it
+    found OLD before, NEW has those hours.
+14. A replacement changes no other tag's hours.
+15. A replacement never loses the hours. After every write the door finds OLD or NEW, since rule 7
+    needs one of them.
 
 ## Other rules
 What's said of an update goes for a reconcile too.
 - A tag is a hexadecimal number of up to 64 bits, whatever its case and leading zeros.
 - Hours are one daily span, `HH:MM-HH:MM`. It may run past midnight or end at 24:00, but its two
   times must differ. The updater only stores them.
-- In a list of changes or a register, `#` starts a comment, and a tag may appear only once.
+- In a list of changes or a register, `#` starts a comment, and a tag may appear only once. A
+  replacement's OLD and NEW each count as an appearance.
 - Lines end in LF or CR LF. Any other line break within one, such as a CR or a word processor's soft
   break, is refused, since a comment could hide changes.
 - A bad line, an `add` of a tag that has other hours, or a `change` of a missing tag refuses the
   whole list, removals included.
 - A change that's already made is passed over. Removing a missing tag also prints a warning, but
   exits with 0, so that a second run succeeds.
+- `replace OLD NEW` has the result of `remove OLD` and an `add` of NEW with OLD's hours, even hours
+  that a list can't give. If the door finds neither tag, the list is refused, and OLD is named.
+- Replacements come before a list's other lines when a conflict, or a tag that won't fit, is named.
+- A register may have hours that a list can't give, such as `00:00-00:00`, only if the door already
+  finds just those hours for that tag. Otherwise it's a bad line, which is found once the table has
+  been read, after the register's other mistakes.
 - A register's last line needs its LF too, even if it's `end`, which is in lower case. If a register
   has a bad line and no `end`, both are reported.
 - A reconcile reads its whole register before it waits for the table, and compares the two after.
 - A reconcile's summary is that of an update whose list has the changes in the register's order.
-- Removals make room first, wherever they are in the list, and additions take it in their order.
-- A table that another program filled past our limit gets no new hours until enough tags go.
+- Removals make room first, wherever they are in the list. Each NEW takes the room that its OLD
+  leaves, and additions take the rest in their order.
+- A table that's filled past our limit gets no new hours and no missing NEW until enough tags go.
+  OLD then stays, and a warning says that it still works. If NEW is there already, OLD is removed.
+- A replacement that's cut short can leave both tags working, and a full table one tag past our
+  limit. `tidy` keeps both, and the same list finishes the job.
 - After a kill, a tag's true hours are those that the door finds. A stranded tag counts as missing.
 - Stranded tags are named before any other warning, and the summary counts them as hidden copies.
   A power cut can strand a tag that's being added. The second run then names it, and adds it.
