@@ -7,6 +7,9 @@ pub type Change = add(Hours) | change(Hours) | remove
 // One change for each tag, in the order that they were asked for.
 pub type Changes = Map<Tag, Change>
 
+// For each new tag, the lost one whose hours it takes over.
+pub type Replacements = Map<Tag, Tag>
+
 // What the door should answer once the change is made.
 pub fn Change.hours(self) -> Hours? {
   claim (result is none) == (self is :remove)

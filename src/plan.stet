@@ -1,8 +1,8 @@
 // A whole update that's known to be safe. Nothing else can be written to a table.
-import ./changes { Changes }
+import ./changes { Changes, Replacements }
 import ./door { Slots, Tag, answer }
 import ./rounds { Round, may_see }
-import ./safety { answers_old_or_new, has_empty_slot, is_safe, wanted }
+import ./safety { answers_old_or_new, finds_lost_or_new, has_empty_slot, is_safe, wanted }
 
 // The table after the first `count` rounds.
 pub spec fn stage(before: Slots, all: [Round], count: Int) -> Slots {
@@ -23,6 +23,7 @@ spec fn is_written(all: [Round], count: Int, at: Size) -> Bool {
 pub type Plan {
   pub readonly before: Slots,
   pub readonly changes: Changes,
+  pub readonly replacements: Replacements,
   pub readonly rounds: List<Round>,
   pub readonly after: Slots,
 }
@@ -44,13 +45,27 @@ pub type Plan {
       }
     }
   }
+  // A lost tag works until its replacement does.
+  claim every index, round in @rounds {
+    every seen: Slots {
+      if may_see(stage(@before, @rounds, index), round, seen) {
+        finds_lost_or_new(seen, @replacements)
+      }
+    }
+  }
   // In the end every change is made, and no other tag's answer has changed.
   claim @after == stage(@before, @rounds, @rounds.size)
   claim every tag: Tag { answer(@after, tag) == wanted(@before, @changes, tag) }
 
 // Returns none if a round is unsafe, or if the rounds leave a change unmade.
-pub fn approve(before: Slots, changes: Changes, take proposed: List<Round>) -> Plan? {
+pub fn approve(
+  before: Slots,
+  changes: Changes,
+  take proposed: List<Round>,
+  replacements: Replacements = Map(),
+) -> Plan? {
   claim if result is some(plan) { plan.before == before and identical(plan.changes, changes) }
+  claim if result is some(plan) { identical(plan.replacements, replacements) }
 
   var slots: Slots = copy before, written = Set<Size>()
   for index, round in proposed {
@@ -66,6 +81,7 @@ pub fn approve(before: Slots, changes: Changes, take proposed: List<Round>) -> P
         if may_see(stage(before, proposed, done), proposed[done], seen) {
           answers_old_or_new(before, changes, seen)
             and (has_empty_slot(seen) or not has_empty_slot(before))
+            and finds_lost_or_new(seen, replacements)
         }
       }
     }
@@ -82,11 +98,11 @@ pub fn approve(before: Slots, changes: Changes, take proposed: List<Round>) -> P
       if write is :record(_) { written.add(at) }
     }
 
-    if not safety.check(slots, round, changes) { return none }
+    if not safety.check(slots, round, changes, replacements) { return none }
     prove may_see(slots, round, rounds.after(slots, round))
     rounds.apply(edit slots, round)
   }
 
   if not changes.all((tag, change) => door.find(slots, tag) == change.hours()) { return none }
-  Plan { before, changes, rounds: proposed, after: slots }
+  Plan { before, changes, replacements, rounds: proposed, after: slots }
 }

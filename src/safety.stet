@@ -1,5 +1,5 @@
 // Decides whether a round is safe to write under the door. It knows nothing of how rounds are made.
-import ./changes { Changes }
+import ./changes { Changes, Replacements }
 import ./door { Flag, Hours, Slot, Slots, Tag, answer, scan }
 import ./rounds { Round, may_see }
 
@@ -16,6 +16,13 @@ pub spec fn answers_old_or_new(before: Slots, changes: Changes, seen: Slots) -> 
 
 pub spec fn has_empty_slot(slots: Slots) -> Bool {
   any slot in slots { slot.flag is :empty }
+}
+
+// The table is the only place that has a replacement's hours, so one of its tags has to keep them.
+pub spec fn finds_lost_or_new(seen: Slots, replacements: Replacements) -> Bool {
+  every new, lost in replacements {
+    answer(seen, lost) is not none or answer(seen, new) is not none
+  }
 }
 
 pub spec fn spares_active_records(before: Slots, round: Round) -> Bool {
@@ -100,6 +107,27 @@ fn check_searches(before: Slots, flags: [Flag], changes: Changes) -> Bool {
   true
 }
 
+fn is_always_found(before: Slots, flags: [Flag], tag: Tag) -> Bool {
+  require flags.size == before.size
+  claim every seen: Slots {
+    if result and is_mix(before, flags, seen) { answer(seen, tag) is not none }
+  }
+
+  hours = door.find(before, tag) else return false
+  check_search(before, flags, tag, hours, hours)
+}
+
+fn check_replacements(before: Slots, flags: [Flag], replacements: Replacements) -> Bool {
+  require flags.size == before.size
+  claim every seen: Slots {
+    if result and is_mix(before, flags, seen) { finds_lost_or_new(seen, replacements) }
+  }
+
+  replacements.all((new, lost) => {
+    is_always_found(before, flags, lost) or is_always_found(before, flags, new)
+  })
+}
+
 fn keeps_an_empty_slot(before: Slots, flags: [Flag]) -> Bool {
   require flags.size == before.size
   claim every seen: Slots {
@@ -113,8 +141,16 @@ fn keeps_an_empty_slot(before: Slots, flags: [Flag]) -> Bool {
   before.all(slot => slot.flag is not :empty)
 }
 
-pub fn check(before: Slots, round: Round, changes: Changes) -> Bool {
+pub fn check(
+  before: Slots,
+  round: Round,
+  changes: Changes,
+  replacements: Replacements = Map(),
+) -> Bool {
   claim if result { is_safe(before, round, changes) }
+  claim every seen: Slots {
+    if result and may_see(before, round, seen) { finds_lost_or_new(seen, replacements) }
+  }
 
   var flags = before.map(slot => slot.flag)
   for at, write in round {
@@ -133,5 +169,7 @@ pub fn check(before: Slots, round: Round, changes: Changes) -> Bool {
     if may_see(before, round, seen) { is_mix(before, flags, seen) }
   }
 
-  keeps_an_empty_slot(before, flags) and check_searches(before, flags, changes)
+  keeps_an_empty_slot(before, flags)
+    and check_searches(before, flags, changes)
+    and check_replacements(before, flags, replacements)
 }

@@ -1,5 +1,5 @@
 // Small tables for the tests, drawn as text.
-import ./changes { Change, Changes }
+import ./changes { Change, Changes, Replacements }
 import ./door { Hours, Record, Slot, Slots, Tag }
 
 // A different set of hours for each digit.
@@ -43,6 +43,11 @@ pub fn asked(drawing: Str, size: Size) -> Changes {
 
     (tag(word[1..], size), change)
   })
+}
+
+// Reads replacements such as "a0>b1", in which b1 takes over from a0.
+pub fn replaced(drawing: Str, size: Size) -> Replacements {
+  Map.of(drawing.words().list(), word => (tag(word[3..], size), tag(word, size)))
 }
 
 // The table without the leftover records of its inactive slots, to compare with a drawing.
