@@ -1,5 +1,5 @@
 // Works out the rounds of an update. They're only a proposal, until plan.approve has checked them.
-import ./changes { Changes }
+import ./changes { Changes, Replacements }
 import ./door { Flag, Record, Slots }
 import ./rounds { Round, Write }
 
@@ -65,36 +65,43 @@ fn Draft.shorten_scans(edit self) {
   @set_flags(door.positions(@slots, :removed), :empty)
 }
 
-// Writes each record to the first empty slot of its search, and removes any copy that it replaces.
-fn Draft.place(edit self, records: [Record]) {
+// Writes each record to the first empty slot of its search, and removes any record that it
+// replaces, which is the lost tag's or its own.
+fn Draft.place(edit self, records: [Record], replacements: Replacements) {
   var moves = List<Move>(), taken = Set<Size>()
   for record in records {
     start = door.start(record.tag, @slots.size)
     to = @first_free(start, @slots.size, :empty, taken) else panic("admit left room for it")
     taken.add(to)
-    moves.push(Move { record, to, from: door.locate(@slots, record.tag) })
+    outgoing = replacements.get(record.tag) else record.tag
+    moves.push(Move { record, to, from: door.locate(@slots, outgoing) })
   }
 
   @make_moves(moves)
 }
 
-// A tag has two slots while its hours change, so a crowded table takes several batches. Each uses
-// only half of the empty slots, since scans get very long as the last ones fill.
-fn Draft.change_hours(edit self, records: [Record]) {
+// A record has two slots while its hours or its tag change, so a crowded table takes several
+// batches. Each uses only half of the empty slots, since scans get very long as the last ones fill.
+fn Draft.rewrite(edit self, records: [Record], replacements: Replacements) {
   if records.is_empty() { return }
   for batch in records.chunks(door.positions(@slots, :empty).size / 2) {
-    @place(batch)
+    @place(batch, replacements)
     @shorten_scans()
   }
 }
 
 // The changes have to be ones that changes.admit accepted for this table.
-pub fn propose(slots: Slots, changes: Changes) -> List<Round> {
+pub fn propose(slots: Slots, changes: Changes, replacements: Replacements = Map()) -> List<Round> {
+  // These tags are removed as their replacements are placed, and not before.
+  handed_over = Set.of(replacements.filter((new, _) => changes.has(new)).values())
+
   var removed = List<Size>(), changed = List<Record>(), added = List<Record>()
   for tag, change in changes {
     match change {
+      :remove if handed_over.has(tag) => {}
       :remove => removed.push(door.locate(slots, tag) else panic("admit passes over a missing tag"))
       :change(hours) => changed.push(Record { tag, hours })
+      :add(hours) if replacements.has(tag) => changed.push(Record { tag, hours })
       :add(hours) => added.push(Record { tag, hours })
     }
   }
@@ -104,7 +111,7 @@ pub fn propose(slots: Slots, changes: Changes) -> List<Round> {
   draft.set_flags(door.hidden(slots), :removed)
   draft.set_flags(removed, :removed)
   draft.shorten_scans()
-  draft.change_hours(changed)
-  draft.place(added)
+  draft.rewrite(changed, replacements)
+  draft.place(added, Map())
   draft.rounds
 }

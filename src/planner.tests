@@ -2,12 +2,14 @@ import random
 import ./changes { Change }
 import ./door { Hours, Tag }
 import ./plan { Plan }
-import ./samples { asked, drawn, hours, tag, without_leftovers }
+import ./samples { asked, drawn, hours, replaced, tag, without_leftovers }
 
-fn planned(drawing: Str, drawn_changes: Str) -> Plan {
+fn planned(drawing: Str, drawn_changes: Str, drawn_replacements: Str = "") -> Plan {
   slots = drawn(drawing)
   wanted = asked(drawn_changes, slots.size)
-  plan.approve(slots, wanted, propose(slots, wanted)) else panic("the plan wasn't approved")
+  replacements = replaced(drawn_replacements, slots.size)
+  plan.approve(slots, wanted, propose(slots, wanted, replacements), replacements)
+    else panic("the plan wasn't approved")
 }
 
 fn ends_as(drawing: Str, drawn_changes: Str, expected: Str) -> Bool {
@@ -46,6 +48,26 @@ test "every tag of a full table can change its hours" {
 
 test "an addition doesn't uncover the stranded copy that a kill left" {
   expect ends_as(". b0=6 . .", "+a0=7", "a0=7 . . .")
+}
+
+test "a replacement is active before the lost tag is removed" {
+  record = drawn("a2=7 . . .")[0].record
+  expect planned("a0=7 . . .", "+a2=7 -a0", "a0>a2").rounds == [
+    Map.of_pairs([(2, Write.record(record))]),
+    Map.of_pairs([(2, Write.flag(:active))]),
+    Map.of_pairs([(0, Write.flag(:removed))]),
+    Map.of_pairs([(0, Write.flag(:empty))]),
+  ]
+}
+
+test "every tag of a full table can be replaced" {
+  after = planned("a0=1 a1=2 a2=3 . .", "+b0=1 +b1=2 +b2=3 -a0 -a1 -a2", "a0>b0 a1>b1 a2>b2").after
+  expect without_leftovers(after) == drawn("b0=1 b1=2 b2=3 . .")
+}
+
+test "a lost tag whose replacement is there already makes room for the next one" {
+  after = planned("a0=1 a1=2 b0=1 .", "+b1=2 -a0 -a1", "a0>b0 a1>b1").after
+  expect without_leftovers(after) == drawn("b0=1 b1=2 . .")
 }
 
 // Which slots are in use once these tags are put in an empty table. Their order makes no difference
