@@ -27,6 +27,7 @@ pub table Mistake | message: LogLine {
   bad_tag         | "expected a tag's hexadecimal number, such as 04a1b2c3"
   bad_hours       | "expected two different times, such as 07:00-22:00"
   repeated        | "an earlier line has the same tag"
+  same_tag        | "a tag can't be replaced with the same tag"
   other_break     | "expected lines that end in LF or CR LF, and no other kind of line break"
   cut_off         | "the list may be cut off, since its last line needs a line ending"
   bad_entry       | "expected `TAG HOURS` or `end`"
@@ -37,7 +38,38 @@ pub table Mistake | message: LogLine {
 pub data BadLine { number: Int, mistake: Mistake }
 
 // A change that suggests a mistyped tag, and could let in or lock out the wrong person.
-pub type Conflict = already_there(Tag) | not_there(Tag)
+pub type Conflict = already_there(Tag) | not_there(Tag) | nothing_to_replace(Tag)
+
+// What a list's lines ask for. A replacement's lost tag is among the changes, as a removal. Its new
+// tag isn't, since only the table knows the hours.
+pub type ChangeList {
+  pub readonly changes: Changes = Map(),
+  pub readonly replacements: Replacements = Map(),
+}
+  claim every new, lost in @replacements { not @changes.has(new) and @changes.get(lost) == :remove }
+  claim every new, lost in @replacements {
+    every other, its_lost in @replacements { other == new or its_lost != lost }
+  }
+
+pub fn ChangeList.new() -> ChangeList {
+  claim result.changes.is_empty() and result.replacements.is_empty()
+
+  ChangeList {}
+}
+
+fn ChangeList.has(self, tag: Tag) -> Bool { @changes.has(tag) or @replacements.has(tag) }
+
+pub fn ChangeList.add_change(edit self, tag: Tag, change: Change) {
+  if @has(tag) { fail Mistake.repeated }
+  @changes[tag] = change
+}
+
+pub fn ChangeList.add_replacement(edit self, lost: Tag, new: Tag) {
+  if lost == new { fail Mistake.same_tag }
+  if @has(lost) or @has(new) { fail Mistake.repeated }
+  @changes[lost] = :remove
+  @replacements[new] = lost
+}
 
 fn parse_hours(text: Str) -> Hours { notation.parse_hours(text) else fail Mistake.bad_hours }
 
@@ -112,6 +144,36 @@ pub spec fn has_conflict(slots: Slots, changes: Changes) -> Bool {
       :remove => false
     }
   }
+}
+
+// The changes that the list comes to in this table. The new tags are added first, so that they get
+// the room that the lost ones leave.
+pub fn ChangeList.changes_for(self, slots: Slots) -> Changes {
+  var needed = Map<Tag, Change>(), handed_over = Set<Tag>()
+  for new, lost in @replacements {
+    match (door.find(slots, lost), door.find(slots, new)) {
+      (none, none) => fail Conflict.nothing_to_replace(lost)
+      (none, some(_)) => {}
+      (some(hours), some(current)) => if current != hours { fail Conflict.already_there(new) }
+      (some(hours), none) => {
+        needed[new] = :add(hours)
+        handed_over.add(lost)
+      }
+    }
+  }
+
+  // A new tag is written beside the lost one, as new hours are. If there's no spare slot for that,
+  // the lost tag stays, and its replacement finds no room.
+  held = door.records(slots).count(record => {
+    @changes.get(record.tag) is not some(:remove) or handed_over.has(record.tag)
+  })
+
+  is_overfilled = held > slots.size - reserved_slots
+  for tag, change in @changes {
+    if not (is_overfilled and handed_over.has(tag)) { needed[tag] = change }
+  }
+
+  needed
 }
 
 // Decides which changes to make. One that the table already shows is passed over, so the same

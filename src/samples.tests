@@ -1,5 +1,5 @@
 // Small tables for the tests, drawn as text.
-import ./changes { Change, Changes, Replacements }
+import ./changes { Change, ChangeList, Changes, Replacements }
 import ./door { Hours, Record, Slot, Slots, Tag }
 
 // A different set of hours for each digit.
@@ -48,6 +48,14 @@ pub fn asked(drawing: Str, size: Size) -> Changes {
 // Reads replacements such as "a0>b1", in which b1 takes over from a0.
 pub fn replaced(drawing: Str, size: Size) -> Replacements {
   Map.of(drawing.words().list(), word => (tag(word[3..], size), tag(word, size)))
+}
+
+// A list that has these changes, and then these replacements.
+pub fn listed(drawn_changes: Str, drawn_replacements: Str, size: Size) -> ChangeList {
+  var list = ChangeList.new()
+  for each_tag, change in asked(drawn_changes, size) { list.add_change(each_tag, change) }
+  for new, lost in replaced(drawn_replacements, size) { list.add_replacement(lost, new) }
+  list
 }
 
 // The table without the leftover records of its inactive slots, to compare with a drawing.
