@@ -23,7 +23,7 @@ pub fn Change.hours(self) -> Hours? {
 
 // What can be wrong with a line of a list or of a register.
 pub table Mistake | message: LogLine {
-  bad_form        | "expected `add TAG HOURS`, `change TAG HOURS` or `remove TAG`"
+  bad_form        | "expected `add TAG HOURS`, `change TAG HOURS`, `remove TAG` or `replace OLD NEW`"
   bad_tag         | "expected a tag's hexadecimal number, such as 04a1b2c3"
   bad_hours       | "expected two different times, such as 07:00-22:00"
   repeated        | "an earlier line has the same tag"
@@ -71,6 +71,8 @@ pub fn ChangeList.add_replacement(edit self, lost: Tag, new: Tag) {
   @replacements[new] = lost
 }
 
+fn parse_tag(text: Str) -> Tag { notation.parse_tag(text) else fail Mistake.bad_tag }
+
 fn parse_hours(text: Str) -> Hours { notation.parse_hours(text) else fail Mistake.bad_hours }
 
 // Unicode's line breaks besides LF: CR, VT, FF, NEL, and the line and paragraph separators.
@@ -92,32 +94,31 @@ pub fn unfinished_line(bytes: [u8]) -> Int? {
   if try bytes.last() == '\n' { none } else { bytes.count(byte => byte == '\n') + 1 }
 }
 
-fn parse_line(edit changes: Changes, line: Str) {
+fn parse_line(edit list: ChangeList, line: Str) {
   words = words_of(line)
   change: Change = match words {
     [] => return
     ["add", _, hours] => :add(parse_hours(hours))
     ["change", _, hours] => :change(parse_hours(hours))
     ["remove", _] => :remove
+    ["replace", lost, new] => return list.add_replacement(parse_tag(lost), parse_tag(new))
     else => fail Mistake.bad_form
   }
 
-  tag = notation.parse_tag(words[1]) else fail Mistake.bad_tag
-  if changes.has(tag) { fail Mistake.repeated }
-  changes[tag] = change
+  list.add_change(parse_tag(words[1]), change)
 }
 
-pub fn parse(bytes: [u8]) -> Changes {
+pub fn parse(bytes: [u8]) -> ChangeList {
   if unfinished_line(bytes) is some(number) { fail BadLine { number, mistake: :cut_off } }
 
   // Bytes that aren't UTF-8 are harmless in a comment, and are refused anywhere else.
   text = bytes.utf8_lossy()
-  var changes = Map<Tag, Change>()
+  var list = ChangeList.new()
   for index, line in text.lines() {
-    parse_line(edit changes, line) catch mistake { fail BadLine { number: index + 1, mistake } }
+    parse_line(edit list, line) catch mistake { fail BadLine { number: index + 1, mistake } }
   }
 
-  changes
+  list
 }
 
 // One slot stays empty so that every search ends. Another is spare, because new hours are written
@@ -143,6 +144,25 @@ pub spec fn has_conflict(slots: Slots, changes: Changes) -> Bool {
       :change(_) => door.answer(slots, tag) is none
       :remove => false
     }
+  }
+}
+
+pub spec fn ChangeList.is_refused(self, slots: Slots) -> Bool {
+  has_conflict(slots, @changes) or any new, lost in @replacements {
+    match (door.answer(slots, lost), door.answer(slots, new)) {
+      (none, none) => true
+      (some(hours), some(current)) => current != hours
+      else => false
+    }
+  }
+}
+
+// The change that the list asks for a tag, given what the door finds in this table.
+pub spec fn ChangeList.asks(self, slots: Slots, tag: Tag) -> Change? {
+  if @replacements.get(tag) is some(lost) and door.answer(slots, lost) is some(hours) {
+    :add(hours)
+  } else {
+    @changes.get(tag)
   }
 }
 

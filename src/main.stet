@@ -1,7 +1,7 @@
 // The command line, the messages and the exit codes.
 import cli
 import io
-import ./changes { Changes }
+import ./changes { ChangeList }
 import ./door { Tag }
 import ./layout
 import ./notation { hours_text, tag_text }
@@ -130,7 +130,7 @@ table Exit  | code: u8 {
 
 type NotATag { text: Text }
 
-fn read_changes(file: cli.FileOrDash) -> Changes {
+fn read_changes(file: cli.FileOrDash) -> ChangeList {
   // No changes come from a list that stops partway through a line.
   claim if succeeds {
     io.Reader.read_all.calls.size == 1
@@ -161,7 +161,10 @@ spec fn is_asked_by(command: Command, path: Path, request: Request) -> Bool {
       and request is :register(given, max_removals)
       and max_removals == options.max_removals.count
       and any read_register(source) returned listed { source == file and identical(listed, given) }
-    :tidy(table, _) => path == table.path() and request is :list(asked) and asked.is_empty()
+    :tidy(table, _) => path == table.path()
+      and request is :list(asked)
+      and asked.changes.is_empty()
+      and asked.replacements.is_empty()
     else => false
   }
 }
@@ -206,9 +209,9 @@ fn update_table(table: Path, request: Request, options: Update) -> Exit {
   }
 
   if request is :list(asked) {
-    for tag, change in asked {
+    for tag, change in asked.changes {
       // This is harmless in a second run, but a mistyped number would leave a lost tag working.
-      if change is :remove and not outcome.plan.changes.has(tag) {
+      if change is :remove and door.find(outcome.plan.before, tag) is none {
         Log.line("doortable: {tag_text(tag)} wasn't in the table")
       }
     }
@@ -222,6 +225,9 @@ fn update_table(table: Path, request: Request, options: Update) -> Exit {
     invariant every report_no_room(named) returned _ { outcome.no_room.has(named) }
 
     report_no_room(tag)
+    if outcome.plan.replacements.get(tag) is some(lost) {
+      Log.line("doortable: {tag_text(lost)} still works, since it wasn't replaced")
+    }
   }
 
   if options.dry_run {
@@ -270,7 +276,7 @@ fn run(command: Command) -> Exit {
       request = Request.register(read_register(file), options.max_removals.count)
       update_table(table.path(), request, Update { dry_run: options.dry_run, pause: options.pause })
     }
-    :tidy(table, options) => update_table(table.path(), :list(Map()), options)
+    :tidy(table, options) => update_table(table.path(), :list(ChangeList.new()), options)
     :show(table) => show(table.path())
     :find(table, tag) => find(table.path(), tag)
   }

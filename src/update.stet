@@ -1,6 +1,6 @@
 // An update from start to end: what fits, a plan for it, and the writes.
 import io
-import ./changes { Changes }
+import ./changes { ChangeList, Changes, Replacements }
 import ./door { Slots, Tag, answer }
 import ./on_disk
 import ./plan { Plan }
@@ -10,8 +10,8 @@ import ./report
 import ./safety { answers_old_or_new, wanted }
 import ./table_file { was_read }
 
-// A register only becomes changes once the table has been read, under its lock.
-pub type Request = list(Changes) | register(Register, max_removals: Int)
+// A request only becomes changes once the table has been read, under its lock.
+pub type Request = list(ChangeList) | register(Register, max_removals: Int)
 
 pub data Outcome { plan: Plan, no_room: List<Tag> }
 
@@ -30,6 +30,28 @@ pub spec fn is_right(before: Slots, asked: Changes, after: Slots, no_room: [Tag]
     })
 }
 
+// The same for a list. A lost tag stays if its replacement is in `no_room`, and that only happens
+// in a table that has no room for new hours.
+pub spec fn is_updated(before: Slots, list: ChangeList, after: Slots, no_room: [Tag]) -> Bool {
+  (every tag: Tag {
+    is_left = no_room.has(tag) or any new in no_room { list.replacements.get(new) == tag }
+    answer(after, tag) == match list.asks(before, tag) {
+      some(change) if not is_left => change.hours()
+      else => answer(before, tag)
+    }
+  })
+    and every tag in no_room {
+      list.asks(before, tag) is some(change)
+        and change is not :remove
+        and answer(before, tag) != change.hours()
+        and if list.changes.get(tag) is some(:add(_)) {
+          door.records(after).size >= after.size - 2
+        } else {
+          door.records(after).size > after.size - 2
+        }
+    }
+}
+
 // Whether the door finds just the register's tags and hours in `after`, but for the tags in
 // `no_room`. Those are left as they were, in a table that has no room for what they need.
 pub spec fn is_reconciled(before: Slots, listed: Register, after: Slots, no_room: [Tag]) -> Bool {
@@ -44,7 +66,7 @@ pub spec fn is_reconciled(before: Slots, listed: Register, after: Slots, no_room
     }
 }
 
-fn prepare(slots: Slots, asked: Changes) -> Outcome {
+fn prepare(slots: Slots, asked: Changes, replacements: Replacements = Map()) -> Outcome {
   claim fails == changes.has_conflict(slots, asked)
   claim if succeeds { result.plan.before == slots }
   claim if succeeds { is_right(slots, asked, result.plan.after, result.no_room) }
@@ -68,7 +90,8 @@ fn prepare(slots: Slots, asked: Changes) -> Outcome {
   }
 
   admission = changes.admit(slots, asked)
-  approved = plan.approve(slots, admission.accepted, planner.propose(slots, admission.accepted))
+  proposed = planner.propose(slots, admission.accepted, replacements)
+  approved = plan.approve(slots, admission.accepted, proposed, replacements)
     else panic("the planner proposed unsafe writes, so none were made")
   proof room_is_counted_right(slots, admission.accepted, approved.after)
   Outcome { plan: approved, no_room: admission.no_room }
@@ -77,7 +100,8 @@ fn prepare(slots: Slots, asked: Changes) -> Outcome {
 // Whether the plan makes only changes that were asked for, and no more removals than are allowed.
 spec fn keeps_to(approved: Plan, request: Request) -> Bool {
   match request {
-    :list(asked) => every tag, change in approved.changes { asked.get(tag) == change }
+    :list(list) => identical(approved.replacements, list.replacements)
+      and every tag, change in approved.changes { list.asks(approved.before, tag) == change }
     :register(listed, max_removals) => not listed.is_refused(approved.before, max_removals)
       and every tag, change in approved.changes { listed.hours.get(tag) == change.hours() }
   }
@@ -86,10 +110,17 @@ spec fn keeps_to(approved: Plan, request: Request) -> Bool {
 // Whether this is the right outcome for the table that was read.
 pub spec fn is_for(outcome: Outcome, path: Path, request: Request) -> Bool {
   was_read(path, outcome.plan.before) and keeps_to(outcome.plan, request) and match request {
-    :list(asked) => is_right(outcome.plan.before, asked, outcome.plan.after, outcome.no_room)
+    :list(list) => is_updated(outcome.plan.before, list, outcome.plan.after, outcome.no_room)
     :register(listed, _) =>
       is_reconciled(outcome.plan.before, listed, outcome.plan.after, outcome.no_room)
   }
+}
+
+fn prepare_list(slots: Slots, list: ChangeList) -> Outcome {
+  // This saves a pass over the table, and a copy of the changes.
+  if list.replacements.is_empty() { return prepare(slots, list.changes, list.replacements) }
+
+  prepare(slots, list.changes_for(slots), list.replacements)
 }
 
 fn prepare_register(slots: Slots, listed: Register, max_removals: Int) -> Outcome {
@@ -108,12 +139,12 @@ fn prepare_register(slots: Slots, listed: Register, max_removals: Int) -> Outcom
 
 fn prepare_request(slots: Slots, request: Request) -> Outcome {
   claim fails == match request {
-    :list(asked) => changes.has_conflict(slots, asked)
+    :list(list) => list.is_refused(slots)
     :register(listed, max_removals) => listed.is_refused(slots, max_removals)
   }
 
   match request {
-    :list(asked) => prepare(slots, asked)
+    :list(list) => prepare_list(slots, list)
     :register(listed, max_removals) => prepare_register(slots, listed, max_removals)
   }
 }
