@@ -245,6 +245,7 @@ test "whatever fails, a tag has its old hours or its new ones" with scenarios {
 table Concurrent | arguments: Str {
   swap_for_4     | "update t four"
   swap_for_5     | "update t five"
+  replace_with_6 | "update t six"
   reconcile      | "reconcile t register"
   tidy           | "tidy t"
   show           | "show t"
@@ -257,6 +258,7 @@ test "two commands at once act as if one ran after the other" (
   with_three_tags(() => {
     write_file("four", "remove 1\nadd 4 09:00-12:00\nchange 2 08:00-20:00\n")
     write_file("five", "remove 1\nadd 5 09:00-12:00\nchange 2 06:00-20:00\n")
+    write_file("six", "replace 2 6\n")
     write_file("register", "2 07:00-22:00\n3 09:00-12:00\n6 09:00-12:00\nend\n")
     check_concurrent(first.arguments, second.arguments)
   })
@@ -853,4 +855,165 @@ test "a replacement gets just the hours that were stored, even if a list couldn'
       expect door.records(slots_on_disk()) == [Record { tag: Tag { number: 2 }, hours }]
     },
   )
+}
+
+test "a replacement takes the hours that an update which got in first leaves" with scenarios {
+  with_three_tags(() => {
+    write_file("c", "change 1 08:00-20:00\n")
+    _ = start_command("update t c")
+    wait(each(20ms, 120ms))
+    expect run_command("update t -", input: "replace 1 4\n").exit_code == 0
+    expect run_command("find t 4").stdout == "08:00-20:00\n"
+  })
+}
+
+// This model of a list with replacements is written from README.md and NOTES.md.
+type Line = replace(lost: Int, new: Int) | set(Int) | remove(Int)
+data Updated { after: Listing, refusal: Text? = none, warnings: Text = "" }
+
+const set_hours = "09:00-12:00"
+
+// Writes a random list to the file "c", in which no tag appears twice.
+fn write_random_lines(edit rng: random.Rng, before: Listing) -> List<Line> {
+  var numbers: List<Int> = [1, 2, 3, 4, 5, 6], lines = List<Line>()
+  rng.shuffle(edit numbers)
+  while numbers.pop() is some(number) {
+    // A replacement of a missing tag is rarer, since it often refuses the list.
+    is_lost = rng.below(8) < if before.has(number) { 5 } else { 1 }
+    if is_lost and numbers.pop() is some(new) {
+      lines.push(:replace(number, new))
+      continue
+    }
+
+    match rng.below(3) {
+      0 => lines.push(:set(number))
+      1 => lines.push(:remove(number))
+      else => {}
+    }
+  }
+
+  write_file(
+    "c",
+    lines
+      .map(line => match line {
+        :replace(lost, new) => "replace {lost} {new}\n"
+        :set(number) => "{if before.has(number) { "change" } else { "add" }} {number} {set_hours}\n"
+        :remove(number) => "remove {number}\n"
+      })
+      .join(""),
+  )
+  lines
+}
+
+fn updated(before: Listing, lines: [Line], capacity: Int) -> Updated {
+  var model = Updated { after: before }
+  for line in lines {
+    if line is :replace(lost, new) {
+      if not before.has(lost) and not before.has(new) {
+        model.refusal = "can't replace 0000000{lost}: neither it nor the new tag is in the table"
+      } else if before.has(lost) and before.has(new) and before[lost] != before[new] {
+        model.refusal = "can't add 0000000{new}: it's there already, with other hours"
+      }
+
+      if model.refusal is not none { return Updated { after: before, refusal: model.refusal } }
+      if not before.has(new) { continue }
+    }
+
+    if line is :replace(number, _) | :remove(number) and model.after.swap_remove(number) is none {
+      model.warnings.add("doortable: 0000000{number} wasn't in the table\n")
+    }
+  }
+
+  for line in lines {
+    if line is :replace(lost, new) and not before.has(new) {
+      if model.after.size <= capacity {
+        model.after.swap_remove(lost)
+        model.after[new] = before[lost]
+      } else {
+        model.warnings.add("doortable: 0000000{new} won't fit\n")
+        model.warnings.add("doortable: 0000000{lost} still works, since it wasn't replaced\n")
+      }
+    }
+  }
+
+  for line in lines {
+    :set(number) = line else continue
+    if model.after.size + (if before.has(number) { 0 } else { 1 }) <= capacity {
+      model.after[number] = set_hours
+    } else {
+      model.warnings.add("doortable: 0000000{number} won't fit\n")
+    }
+  }
+
+  model
+}
+
+fn Updated.exit_code(self) -> u8 {
+  if @refusal is not none { 2 } else if @warnings.contains("won't fit") { 1 } else { 0 }
+}
+
+// A damaged table, or a sound one that's often full or overfilled. Some tags share their hours.
+fn table_for_replacements(edit rng: random.Rng) -> Slots {
+  if rng.below(3) == 0 { return random_table(edit rng) }
+  count = 1 + rng.below(4)
+  records = List.filled_by(count, index => active(u64(index + 1), u16(6 + rng.below(2)), 22))
+  table_of(count + rng.below(5), records)
+}
+
+test "a list with replacements agrees with a plain list, and so does its dry run" (seed: Int)
+    with scenarios {
+  var rng = random.new(seed)
+  slots = table_for_replacements(edit rng)
+  with_slots(slots, () => {
+    before = shown_listing()
+    model = updated(before, write_random_lines(edit rng, before), slots.size - 2)
+    dry = run_command("update t c --dry-run")
+    expect slots_on_disk() == slots
+    real = run_command("update t c")
+    expect dry.exit_code == real.exit_code and dry.stderr == real.stderr
+    if model.refusal is some(message) {
+      expect real == refusal(message) and slots_on_disk() == slots
+      return
+    }
+
+    expect shown_listing() == model.after
+    expect real.exit_code == model.exit_code()
+    expect real.stderr == stranded_lines(slots) + model.warnings
+
+    added = model.after.count((number, _) => not before.has(number))
+    changed = model.after.count((number, hours) => before.has(number) and before[number] != hours)
+    removed = before.count((number, _) => not model.after.has(number))
+    expect real.stdout.starts_with("{added} added, {changed} changed, {removed} removed")
+    expect dry.stdout.ends_with(real.stdout)
+  })
+}
+
+test "a replacement that's cut short leaves one of its tags, and a second run finishes it" (
+  seed: Int,
+  is_killed: Bool,
+) with scenarios {
+  var rng = random.new(seed)
+  slots = table_for_replacements(edit rng)
+  with_slots(slots, () => {
+    before = shown_listing()
+    lines = write_random_lines(edit rng, before)
+    model = updated(before, lines, slots.size - 2)
+    command = start_command("update t c --pause 2ms")
+    wait(Duration.from_ms(rng.below(40)))
+    if is_killed { command.signal(:kill) } else { power_loss() }
+
+    seen = shown_listing()
+    for number in 1..=6 {
+      expect seen.get(number) == before.get(number) or seen.get(number) == model.after.get(number)
+    }
+
+    for line in lines {
+      if line is :replace(lost, new) and before.has(lost) {
+        expect seen.get(lost) == before.get(lost) or seen.get(new) == before.get(lost)
+      }
+    }
+
+    expect run_command("update t c").exit_code == model.exit_code()
+    expect shown_listing() == model.after
+  })
 }

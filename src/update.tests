@@ -2,13 +2,17 @@ import random
 import ./changes { Change }
 import ./door { Record }
 import ./rounds { Write }
-import ./samples { hours }
+import ./samples { drawn, hours, listed }
+
+fn random_tag(edit rng: random.Rng, slots: Slots) -> Tag {
+  Tag { number: u64(rng.below(2 * slots.size) * 1_000_003) }
+}
 
 // A list of changes that has no conflict with the table, and often more additions than fit.
 fn random_changes(edit rng: random.Rng, slots: Slots) -> Changes {
   var asked = Map<Tag, Change>()
   for _ in 0..rng.below(2 * slots.size) {
-    tag = Tag { number: u64(rng.below(2 * slots.size) * 1_000_003) }
+    tag = random_tag(edit rng, slots)
     new_hours = hours(rng.below(9))
     asked[tag] = if rng.below(4) == 0 {
       :remove
@@ -57,22 +61,65 @@ fn expect_no_torn_slot_is_active(approved: Plan) {
   }
 }
 
+// If asked, some of the lines become replacements by tags that the door doesn't find.
+fn random_list(edit rng: random.Rng, slots: Slots, has_replacements: Bool) -> ChangeList {
+  asked = random_changes(edit rng, slots)
+  var list = ChangeList.new()
+  for tag, change in asked {
+    new = random_tag(edit rng, slots)
+    is_free =
+      door.find(slots, new) is none and not asked.has(new) and not list.replacements.has(new)
+    if has_replacements and is_free and door.find(slots, tag) is not none {
+      list.add_replacement(tag, new)
+    } else {
+      list.add_change(tag, change)
+    }
+  }
+
+  list
+}
+
 test "however often an update is cut short, it ends as if it never had been" (seed: Int) {
+  has_replacements = each(false, true)
   var rng = random.new(seed)
   var slots: Slots = List.filled(3 + rng.below(14), door.blank)
   for _ in 0..8 {
-    asked = random_changes(edit rng, slots)
-    whole = prepare(slots, asked)
+    asked = random_list(edit rng, slots, has_replacements)
+    whole = prepare_list(slots, asked)
 
     var latest = copy whole
     for _ in 0..3 {
-      latest = prepare(cut_short(edit rng, latest.plan), asked)
+      latest = prepare_list(cut_short(edit rng, latest.plan), asked)
       expect_no_torn_slot_is_active(latest.plan)
       expect latest.no_room == whole.no_room
       expect sorted_records(latest.plan.after) == sorted_records(whole.plan.after)
     }
 
     slots = latest.plan.after
-    expect prepare(slots, asked).plan.rounds.is_empty()
+    expect prepare_list(slots, asked).plan.rounds.is_empty()
+  }
+}
+
+test "a tag can be replaced in every table of four slots, however it was left" {
+  set_time_limit(120s)
+  kinds = ["a3=1", "a3=2", "b3=1", "a0=1", "x", "."].map(word => drawn("{word} . . .")[0])
+  pair = each("a3>b3", "b3>a3", "a3>a0", "a0>a3", "a3>a1")
+  list = listed("", pair, 4)
+  (lost, new) = (samples.tag(pair, 4), samples.tag(pair[3..], 4))
+  for layout in 0..kinds.size.pow(4) {
+    slots: Slots = List.filled_by(4, at => kinds[layout / kinds.size.pow(at) % kinds.size])
+    (was, had) = (door.find(slots, lost), door.find(slots, new))
+    if (was is none) == (had is none) and (was is none or was != had) {
+      expect prepare_list(slots, list) fails _
+      continue
+    }
+
+    outcome = prepare_list(slots, list)
+    found = (door.find(outcome.plan.after, lost), door.find(outcome.plan.after, new))
+    if had is none and door.records(slots).size > 2 {
+      expect outcome.no_room == [new] and found == (was, none)
+    } else {
+      expect outcome.no_room.is_empty() and found == (none, was else had)
+    }
   }
 }
