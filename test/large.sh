@@ -10,6 +10,7 @@ lines() {
 
 # Adds $2 tags to a table of $1 slots, and then removes a tenth and changes all the others.
 # A register then brings that tenth back in place of another, and changes the hours again.
+# Last, every tag is replaced.
 try_size() {
   rm -f door.tab
   "$PROGRAM" create door.tab --slots "$1"
@@ -36,6 +37,11 @@ try_size() {
   [ "$(wc -l < printed)" = $(($2 + 3)) ]
   "$PROGRAM" show door.tab > shown
   cmp expected shown
+
+  sed 's/^0\(.......\) .*/replace 0\1 1\1/' expected > changes
+  "$PROGRAM" update door.tab changes --pause 0s
+  "$PROGRAM" show door.tab > shown
+  sed 's/^0/1/' expected | cmp - shown
 }
 
 try_size 4194304 100000

@@ -34,9 +34,15 @@ def search(table, tag):
 def choose_changes(old):
     """Returns the lines of some changes that fit, and each tag's hours after them."""
     lines, new = [], dict(old)
-    for tag in rng.sample(TAGS, 6):
+    chosen = rng.sample(TAGS, 6)
+    unused = [tag for tag in TAGS if tag not in old and tag not in chosen]
+    for tag in chosen:
         hour = rng.randrange(12)
-        if tag in new and rng.random() < 0.3:
+        if tag in new and unused and rng.random() < 0.3:
+            replacement = unused.pop()
+            lines.append(f"replace {tag:x} {replacement:x}\n")
+            new[replacement] = new.pop(tag)
+        elif tag in new and rng.random() < 0.3:
             lines.append(f"remove {tag:x}\n")
             del new[tag]
         elif tag in new or len(new) < SLOTS - 2:
