@@ -137,6 +137,11 @@ pub spec fn room_after(slots: Slots, accepted: Changes) -> Int {
   slots.size - 2 - staying - accepted.values().count(change => change is :add(_))
 }
 
+// The same once the removals are made, and before any addition.
+pub spec fn room_to_add(slots: Slots, changes: Changes) -> Int {
+  slots.size - 2 - door.records(slots).count(record => changes.get(record.tag) is not some(:remove))
+}
+
 pub spec fn has_conflict(slots: Slots, changes: Changes) -> Bool {
   any tag, change in changes {
     match change {
@@ -147,14 +152,17 @@ pub spec fn has_conflict(slots: Slots, changes: Changes) -> Bool {
   }
 }
 
-pub spec fn ChangeList.is_refused(self, slots: Slots) -> Bool {
-  has_conflict(slots, @changes) or any new, lost in @replacements {
-    match (door.answer(slots, lost), door.answer(slots, new)) {
-      (none, none) => true
-      (some(hours), some(current)) => current != hours
-      else => false
-    }
+spec fn cannot_replace(slots: Slots, lost: Tag, new: Tag) -> Bool {
+  match (door.answer(slots, lost), door.answer(slots, new)) {
+    (none, none) => true
+    (some(hours), some(current)) => current != hours
+    else => false
   }
+}
+
+pub spec fn ChangeList.is_refused(self, slots: Slots) -> Bool {
+  has_conflict(slots, @changes)
+    or any new, lost in @replacements { cannot_replace(slots, lost, new) }
 }
 
 // The change that the list asks for a tag, given what the door finds in this table.
@@ -166,11 +174,54 @@ pub spec fn ChangeList.asks(self, slots: Slots, tag: Tag) -> Change? {
   }
 }
 
+// Whether this is a lost tag whose replacement the door doesn't find.
+pub spec fn ChangeList.is_handed_over(self, slots: Slots, tag: Tag) -> Bool {
+  any new, lost in @replacements { lost == tag and door.answer(slots, new) is none }
+}
+
 // The changes that the list comes to in this table. The new tags are added first, so that they get
 // the room that the lost ones leave.
 pub fn ChangeList.changes_for(self, slots: Slots) -> Changes {
+  claim fails == any new, lost in @replacements { cannot_replace(slots, lost, new) }
+
+  // Each tag gets the change that's asked for, but for a new tag that's there already, and a lost
+  // one that an overfilled table has to keep.
+  claim if succeeds {
+    every tag: Tag {
+      is_there = @replacements.has(tag) and door.answer(slots, tag) is not none
+      is_kept = @is_handed_over(slots, tag) and room_to_add(slots, result) < 0
+      result.get(tag) == if is_there or is_kept { none } else { @asks(slots, tag) }
+    }
+  }
+
+  // In any other table, the room lasts for all the new tags.
+  claim if succeeds and room_to_add(slots, result) >= 0 {
+    every at, tag in result.keys() {
+      not @replacements.has(tag) or at < room_to_add(slots, result)
+    }
+  }
+
   var needed = Map<Tag, Change>(), handed_over = Set<Tag>()
   for new, lost in @replacements {
+    invariant every tag: Tag {
+      is_added = @replacements.has(tag) and not _rest.has(tag) and door.answer(slots, tag) is none
+      needed.get(tag) == if is_added { @asks(slots, tag) } else { none }
+    }
+
+    invariant every tag in handed_over {
+      door.answer(slots, tag) is not none and any other, its_lost in @replacements {
+        its_lost == tag and not _rest.has(other) and door.answer(slots, other) is none
+      }
+    }
+
+    invariant every other, its_lost in @replacements {
+      _rest.has(other)
+        or (not cannot_replace(slots, its_lost, other)
+          and (handed_over.has(its_lost) or door.answer(slots, other) is not none))
+    }
+
+    invariant needed.size == handed_over.size
+
     match (door.find(slots, lost), door.find(slots, new)) {
       (none, none) => fail Conflict.nothing_to_replace(lost)
       (none, some(_)) => {}
@@ -189,8 +240,38 @@ pub fn ChangeList.changes_for(self, slots: Slots) -> Changes {
   })
 
   is_overfilled = held > slots.size - reserved_slots
+  spec new_tags = needed
+  prove every tag: Tag { handed_over.has(tag) == @is_handed_over(slots, tag) }
   for tag, change in @changes {
+    invariant every other: Tag {
+      is_done = @changes.has(other) and not _rest.has(other)
+      is_kept = is_overfilled and handed_over.has(other)
+      needed.get(other)
+        == if is_done and not is_kept { @changes.get(other) } else { new_tags.get(other) }
+    }
+
+    invariant every at, other in needed.keys() {
+      not @replacements.has(other) or at < handed_over.size
+    }
+
     if not (is_overfilled and handed_over.has(tag)) { needed[tag] = change }
+  }
+
+  prove if is_overfilled { room_to_add(slots, needed) < 0 } by {
+    count_same(
+      door.records(slots),
+      record => @changes.get(record.tag) is not some(:remove) or handed_over.has(record.tag),
+      record => needed.get(record.tag) is not some(:remove),
+    )
+  }
+
+  prove if not is_overfilled { room_to_add(slots, needed) >= handed_over.size } by {
+    lost_tags_leave_room(slots, needed, handed_over)
+    count_same(
+      door.records(slots),
+      record => @changes.get(record.tag) is not some(:remove) or handed_over.has(record.tag),
+      record => needed.get(record.tag) is not some(:remove) or handed_over.has(record.tag),
+    )
   }
 
   needed
@@ -240,6 +321,17 @@ pub fn admit(slots: Slots, changes: Changes) -> Admission {
     }
   }
 
+  // The room that the removals leave goes to the first changes, and an overfilled table stays so.
+  claim if succeeds {
+    every at, tag in changes.keys() {
+      at >= room_to_add(slots, changes) or not result.no_room.has(tag)
+    }
+  }
+
+  claim if succeeds {
+    room_after(slots, result.accepted) <= room_to_add(slots, changes)
+  }
+
   staying = door.records(slots).count(record => changes.get(record.tag) is not some(:remove))
   var room = slots.size - reserved_slots - staying, admission = Admission {}
   for tag, change in changes {
@@ -274,6 +366,11 @@ pub fn admit(slots: Slots, changes: Changes) -> Admission {
       }
     }
 
+    invariant room >= slots.size - 2 - staying - (changes.size - _rest.size())
+    invariant every at, other in changes.keys() {
+      at >= slots.size - 2 - staying or not admission.no_room.has(other)
+    }
+
     current = door.find(slots, tag)
     if current == change.hours() { continue }
     if change is :add(_) and current is not none { fail Conflict.already_there(tag) }
@@ -300,4 +397,19 @@ pub fn admit(slots: Slots, changes: Changes) -> Admission {
     record => admission.accepted.get(record.tag) is not some(:remove),
   )
   admission
+}
+
+proof fn lost_tags_leave_room(slots: Slots, changes: Changes, lost: Set<Tag>) {
+  require every tag in lost {
+    door.answer(slots, tag) is not none and changes.get(tag) == :remove
+  }
+
+  claim room_to_add(slots, changes) - lost.size
+    >= slots.size - 2 - door.records(slots).count(record => {
+      changes.get(record.tag) is not some(:remove) or lost.has(record.tag)
+    })
+
+  found = door.records(slots).filter(record => lost.has(record.tag)).map(record => record.tag)
+  prove every tag in lost.keys() { found.has(tag) }
+  pigeonhole(lost.keys(), tag => tag, found)
 }

@@ -7,7 +7,7 @@ import ./plan { Plan }
 import ./planner
 import ./register { Register }
 import ./report
-import ./safety { answers_old_or_new, wanted }
+import ./safety { answers_old_or_new, finds_lost_or_new, wanted }
 import ./table_file { was_read }
 
 // A request only becomes changes once the table has been read, under its lock.
@@ -69,6 +69,7 @@ pub spec fn is_reconciled(before: Slots, listed: Register, after: Slots, no_room
 fn prepare(slots: Slots, asked: Changes, replacements: Replacements = Map()) -> Outcome {
   claim fails == changes.has_conflict(slots, asked)
   claim if succeeds { result.plan.before == slots }
+  claim if succeeds { identical(result.plan.replacements, replacements) }
   claim if succeeds { is_right(slots, asked, result.plan.after, result.no_room) }
 
   // Every change is made or reported, and a removal is always made.
@@ -89,6 +90,17 @@ fn prepare(slots: Slots, asked: Changes, replacements: Replacements = Map()) -> 
     door.records(result.plan.after).size <= slots.size - 2
   }
 
+  // The room that the removals leave goes to the first changes, and an overfilled table stays so.
+  claim if succeeds {
+    every at, tag in asked.keys() {
+      at >= changes.room_to_add(slots, asked) or not result.no_room.has(tag)
+    }
+  }
+
+  claim if succeeds and changes.room_to_add(slots, asked) < 0 {
+    door.records(result.plan.after).size > result.plan.after.size - 2
+  }
+
   admission = changes.admit(slots, asked)
   proposed = planner.propose(slots, admission.accepted, replacements)
   approved = plan.approve(slots, admission.accepted, proposed, replacements)
@@ -100,7 +112,8 @@ fn prepare(slots: Slots, asked: Changes, replacements: Replacements = Map()) -> 
 // Whether the plan makes only changes that were asked for, and no more removals than are allowed.
 spec fn keeps_to(approved: Plan, request: Request) -> Bool {
   match request {
-    :list(list) => identical(approved.replacements, list.replacements)
+    :list(list) => not list.is_refused(approved.before)
+      and identical(approved.replacements, list.replacements)
       and every tag, change in approved.changes { list.asks(approved.before, tag) == change }
     :register(listed, max_removals) => not listed.is_refused(approved.before, max_removals)
       and every tag, change in approved.changes { listed.hours.get(tag) == change.hours() }
@@ -117,10 +130,46 @@ pub spec fn is_for(outcome: Outcome, path: Path, request: Request) -> Bool {
 }
 
 fn prepare_list(slots: Slots, list: ChangeList) -> Outcome {
+  claim fails == list.is_refused(slots)
+  claim if succeeds { result.plan.before == slots }
+  claim if succeeds { is_updated(slots, list, result.plan.after, result.no_room) }
+  claim if succeeds { keeps_to(result.plan, :list(list)) }
+
+  // No addition or replacement ends up in the two reserved slots.
+  claim if succeeds and (any _, change in result.plan.changes { change is :add(_) }) {
+    door.records(result.plan.after).size <= slots.size - 2
+  }
+
   // This saves a pass over the table, and a copy of the changes.
   if list.replacements.is_empty() { return prepare(slots, list.changes, list.replacements) }
 
-  prepare(slots, list.changes_for(slots), list.replacements)
+  needed = list.changes_for(slots)
+  outcome = prepare(slots, needed, list.replacements)
+
+  // Either every missing new tag fits, or the table is overfilled and none does.
+  spec is_overfilled = changes.room_to_add(slots, needed) < 0
+  prove every new, _ in list.replacements {
+    outcome.no_room.has(new) == (is_overfilled and answer(slots, new) is none)
+  }
+
+  prove every tag: Tag {
+    (any new in outcome.no_room { list.replacements.get(new) == tag })
+      == (is_overfilled and list.is_handed_over(slots, tag))
+  }
+
+  prove every tag in outcome.no_room {
+    needed.has(tag) and needed.get(tag) == list.asks(slots, tag)
+  }
+
+  prove every tag in outcome.no_room {
+    if list.replacements.has(tag) {
+      is_overfilled
+    } else {
+      needed.get(tag) == list.changes.get(tag)
+    }
+  }
+
+  outcome
 }
 
 fn prepare_register(slots: Slots, listed: Register, max_removals: Int) -> Outcome {
@@ -204,17 +253,60 @@ pub fn perform(path: Path, request: Request, pause: Duration) -> Outcome {
   outcome
 }
 
-// Wherever an update was cut short, the same changes aren't refused the next time.
-pub proof fn a_second_run_is_not_refused(
+// Wherever an update was cut short, the same list isn't refused the next time, and a lost tag's
+// hours are still there to hand over.
+pub proof fn a_second_run_is_not_refused(approved: Plan, list: ChangeList, seen: Slots) {
+  require keeps_to(approved, :list(list))
+  require answers_old_or_new(approved.before, approved.changes, seen)
+  require finds_lost_or_new(seen, approved.replacements)
+  claim not list.is_refused(seen)
+  claim every new, lost in list.replacements {
+    hours = answer(approved.before, lost)
+    hours is none or answer(seen, lost) == hours or answer(seen, new) == hours
+  }
+
+  prove every _, lost in list.replacements { list.changes.get(lost) == :remove }
+  prove every _, lost in list.replacements { not list.replacements.has(lost) }
+  prove every _, lost in list.replacements { list.asks(approved.before, lost) == :remove }
+  prove every tag: Tag {
+    answer(seen, tag) == answer(approved.before, tag)
+      or (list.asks(approved.before, tag) is some(change) and answer(seen, tag) == change.hours())
+  }
+
+  prove every _, lost in list.replacements {
+    answer(seen, lost) is none or answer(seen, lost) == answer(approved.before, lost)
+  }
+
+  prove every new, lost in list.replacements {
+    answer(seen, new) == answer(approved.before, new)
+      or (answer(seen, new) is not none and answer(seen, new) == answer(approved.before, lost))
+  }
+}
+
+// After an update in which everything fitted, the lost tag is locked out, and the new one gets in
+// just when the lost one could. Any tag that the list doesn't name is left alone.
+pub proof fn a_replacement_hands_over(
   before: Slots,
-  asked: Changes,
-  planned: Changes,
-  seen: Slots,
+  list: ChangeList,
+  after: Slots,
+  no_room: [Tag],
 ) {
-  require not changes.has_conflict(before, asked)
-  require every tag, change in planned { asked.get(tag) == change }
-  require answers_old_or_new(before, planned, seen)
-  claim not changes.has_conflict(seen, asked)
+  require not list.is_refused(before), is_updated(before, list, after, no_room)
+  claim every new, lost in list.replacements {
+    if no_room.has(new) {
+      answer(after, new) is none
+        and answer(after, lost) is not none
+        and answer(after, lost) == answer(before, lost)
+    } else {
+      answer(after, lost) is none
+        and answer(after, new) is not none
+        and (answer(before, lost) is none or answer(after, new) == answer(before, lost))
+    }
+  }
+
+  claim every tag: Tag {
+    list.changes.has(tag) or list.replacements.has(tag) or answer(after, tag) == answer(before, tag)
+  }
 }
 
 // Wherever a reconcile was cut short, nobody who stays is locked out, no stranger has got in, and
