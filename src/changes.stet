@@ -410,6 +410,5 @@ proof fn lost_tags_leave_room(slots: Slots, changes: Changes, lost: Set<Tag>) {
     })
 
   found = door.records(slots).filter(record => lost.has(record.tag)).map(record => record.tag)
-  prove every tag in lost.keys() { found.has(tag) }
   pigeonhole(lost.keys(), tag => tag, found)
 }
