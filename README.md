@@ -53,6 +53,30 @@ standard error can't be written, the update still goes on.
 
 If someone has already replaced the file, restart the door once, since it still has the old one.
 
+## Replacing a lost tag
+In a list of changes, this line hands a lost tag's hours to a new one:
+
+    replace 04a1b2c3 0badcafe  # flat 3 lost theirs
+
+`replace OLD NEW` has the result of `remove OLD` and `add NEW HOURS`, with just the hours that the
+door finds for OLD, and the summary counts it as those two lines. The tags have to differ, and
+neither may be on another line.
+
+| The door finds | What happens |
+|-|-|
+| Only OLD | NEW gets its hours, and OLD is removed |
+| Both, with the same hours | OLD is removed |
+| Both, with different hours | The list is refused, as that `add` would be |
+| Only NEW | The line is passed over, with a warning that OLD wasn't in the table |
+| Neither | The list is refused, and OLD is named |
+
+NEW takes the room that OLD leaves, ahead of any `add`, so this works in a full table. In one that's
+too overfilled for a `change`, a missing NEW is named as not fitting, and a warning says that OLD
+still works.
+
+NEW is made active before OLD is removed, so that a kill can't lose the hours. So **the lost tag may
+work until the update has finished**, and after a kill, until you run it again.
+
 ## Matching a register
 `doortable reconcile TABLE REGISTER` works out the changes itself, from a register of everyone who
 may use the laundry. It adds the tags that the door doesn't find, changes hours that differ, and
@@ -90,16 +114,19 @@ sync, and by a pause of 50 ms so that a search in progress ends before the next 
 1. Duplicates and stranded tags are marked removed, and then the tags that were asked to go.
 2. Tags move back into the removed slots that their searches pass over, longest search first. Then
    those slots are marked empty. Scans end up as short, in total, as in a new table.
-3. Hours are changed, with step 2 after each batch, and new tags are added.
+3. Lost tags are replaced and then hours are changed, with step 2 after each batch. Last, new tags
+   are added.
 
-A move or a change takes three rounds: write the record to an inactive slot, mark that slot active,
-and mark the old one removed. Most updates take a second or two. A completely full table can only
-change one tag's hours at a time, so changing all 510 tags in 512 slots takes over three minutes,
-and all 4,094 in 4,096 about half an hour. Other runs wait meanwhile, so **give a table twice as
-many slots as tags**. Then changing 510 takes about a second, and half a million under 20 seconds.
+A move, a change or a replacement takes three rounds: write the record to an inactive slot, mark
+that slot active, and mark the old one removed. Most updates take a second or two. A completely full
+table can only change or replace one tag at a time, so changing all 510 tags in 512 slots takes over
+three minutes, and all 4,094 in 4,096 about half an hour. Other runs wait meanwhile, so **give a
+table twice as many slots as tags**. Then changing 510 takes about a second, and half a million
+under 20 seconds.
+
 Each command holds the whole table in memory, which is about 50 MB for a million slots, besides the
 changes and their plan. Changing two million tags in the largest table takes 40 seconds and 1 GB,
-and about a fifth more of each by a register.
+and about a fifth more of each by a register. Replacing them takes about half as much again.
 
 ## The file
 This is the door's format. Numbers are big-endian.
@@ -122,15 +149,25 @@ then whichever of a round's writes have landed, and whatever a half-written reco
 - No record is written while its slot is active. A slot is only made active once the same plan has
   written its whole record, so one that a kill left half written never is.
 - The last empty slot is never filled.
-- In the end every change is made or listed as not fitting, every removal is made, and no other
+- The door finds a replacement's OLD or its NEW, with OLD's hours if it found OLD at first.
+- In the end every change is made or listed as not fitting, every `remove` is made, and no other
   tag's hours have changed.
 
 **What fits.**
 - A tag that's listed as not fitting is left as it was, and its change was still to be made. For an
-  addition, the finished table has at most two slots to spare, and for new hours, fewer than two.
-- No addition takes those two slots, or gets in ahead of an earlier one.
-- A list conflicts with the table exactly when it adds a tag that has other hours, or changes a
-  missing one. A list that didn't conflict still doesn't after its update is cut short.
+  addition, the finished table has at most two slots to spare, and for new hours or a replacement,
+  fewer than two.
+- No addition or replacement ends up in those two slots. Of the changes that a list comes to, no
+  addition gets in ahead of an earlier one. That its `add` lines keep their order is only tested.
+- A list conflicts with the table exactly when it adds a tag that has other hours, changes a missing
+  one, or has a replacement of which the door finds neither tag, or both with different hours. A
+  list that didn't conflict still doesn't after its update is cut short.
+
+**A replacement.** Reading its line, and the warnings about OLD, are only tested.
+- After an update that exits with 0, the door finds NEW and not OLD. If it found OLD before, NEW has
+  those hours. With 1, that holds too unless NEW didn't fit, and then OLD works as it did.
+- No tag that the list doesn't name has its hours changed, and each that another line names ends up
+  as that line asks, if it fits.
 
 **A register.** What's proved of an update holds for a reconcile too.
 - After a reconcile that exits with 0, the door finds exactly the tags that were read from the
