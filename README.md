@@ -157,8 +157,8 @@ then whichever of a round's writes have landed, and whatever a half-written reco
 - A tag that's listed as not fitting is left as it was, and its change was still to be made. For an
   addition, the finished table has at most two slots to spare, and for new hours or a replacement,
   fewer than two.
-- No addition or replacement ends up in those two slots. Of the changes that a list comes to, no
-  addition gets in ahead of an earlier one. That its `add` lines keep their order is only tested.
+- No addition or replacement ends up in those two slots. No addition gets in ahead of an earlier
+  one, though in a list that has replacements, that's only tested.
 - A list conflicts with the table exactly when it adds a tag that has other hours, changes a missing
   one, or has a replacement of which the door finds neither tag, or both with different hours. A
   list that didn't conflict still doesn't after its update is cut short.

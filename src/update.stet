@@ -283,8 +283,8 @@ pub proof fn a_second_run_is_not_refused(approved: Plan, list: ChangeList, seen:
   }
 }
 
-// After an update in which everything fitted, the lost tag is locked out, and the new one gets in
-// just when the lost one could. Any tag that the list doesn't name is left alone.
+// After an update, the lost tag is locked out and the new one gets in just when it could, unless
+// the new one didn't fit. Any tag that the list doesn't name is left alone.
 pub proof fn a_replacement_hands_over(
   before: Slots,
   list: ChangeList,
