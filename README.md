@@ -141,6 +141,10 @@ starts at slot `((tag * 0x9e3779b97f4a7c15 mod 2^64) >> 32) mod slots`, and goes
 at the end. It stops at an empty slot, at an active one with that tag, or after reading them all.
 
 ## What's proved
+The proofs begin once the options, the list or the register have been read, and say what's done with
+them. **Reading that text is only tested**, except where a line below says otherwise. So are the
+wording and order of all that's printed. What's proved of an update holds for a reconcile too.
+
 **The plan.** The planner isn't proved. Each plan is checked at run time, before its first write,
 and one that failed would stop the program with exit code 101. It's proved that if the check passes,
 then whichever of a round's writes have landed, and whatever a half-written record holds:
@@ -153,70 +157,72 @@ then whichever of a round's writes have landed, and whatever a half-written reco
 - In the end every change is made or listed as not fitting, every `remove` is made, and no other
   tag's hours have changed.
 
-**What fits.**
-- A tag that's listed as not fitting is left as it was, and its change was still to be made. For an
-  addition, the finished table has at most two slots to spare, and for new hours or a replacement,
-  fewer than two.
-- No addition or replacement ends up in those two slots. No addition gets in ahead of an earlier
-  one, though in a list that has replacements, that's only tested.
+**What fits, and what's refused.**
+- A tag that's listed as not fitting is left as it was, and its change was still to be made.
+- An `add` is only left out if the table ends up full, with at most two slots to spare. New hours or
+  a replacement are only left out if it ends up overfilled, with fewer than two.
+- An update that adds any tag, even by a replacement, leaves at least two slots to spare.
+- In a list without replacements, no `add` gets room ahead of an earlier one.
 - A list conflicts with the table exactly when it adds a tag that has other hours, changes a missing
   one, or has a replacement of which the door finds neither tag, or both with different hours. A
   list that didn't conflict still doesn't after its update is cut short.
 
-**A replacement.** Reading its line, and the warnings about OLD, are only tested.
+**A replacement.**
 - After an update that exits with 0, the door finds NEW and not OLD. If it found OLD before, NEW has
   those hours. With 1, that holds too unless NEW didn't fit, and then OLD works as it did.
-- No tag that the list doesn't name has its hours changed, and each that another line names ends up
-  as that line asks, if it fits.
+- It changes no other tag's hours.
 
-**A register.** What's proved of an update holds for a reconcile too.
-- After a reconcile that exits with 0, the door finds exactly the tags that were read from the
-  register, each with its hours. With 1, those that didn't fit are as they were, and the rest match.
-- A register is only taken from a file that ends in LF and has an `end` line. Which lines count as
-  `end`, and reading the others, are only tested.
-- No plan is carried out if the table, as it was read under the lock, has more tags to remove than
-  the limit that was read from the command line, which is 10 by default. The comparison refuses
-  nothing else, but for hours that a list couldn't give and that the door doesn't have already.
+**A register.**
+- After a reconcile that exits with 0, the door finds exactly the register's tags, each with its
+  hours. With 1, those that didn't fit are as they were, and the rest match.
+- A register is only accepted if it ends in LF and has an `end` line. Which lines count as `end` is
+  only tested.
+- A reconcile that would remove more tags than `--max-removals`, which is 10 by default, writes
+  nothing. They're counted in the table as it was read under the lock.
+- A register only conflicts with the table for that reason, or for hours that a list couldn't give
+  and that the door doesn't already find for that tag.
 - Wherever a reconcile is cut short, each tag finds its old hours or the register's, so one that's
-  in both still works. The same register and limit aren't refused by the comparison the next time.
-- Each change has a line, and the lines' text is given to standard output before the first write. A
-  refused run makes no such lines. Their wording and order, joining them into that text, and that
-  it has left the program by then are only tested.
+  in both still works. With the same limit, that register doesn't conflict the next time.
+- A line is made for each change, and none in a refused run. Text made from those lines is handed to
+  standard output before the first write. That it has them all is only tested.
 
 **The file.**
 - A file's bytes are accepted exactly when they have the layout above, whatever is in place of the
-  zeros, and from 1 to 4,194,304 slots. They're read as that says. The starting slot follows the
-  formula above, and `create` saves an empty table, of 3 to 4,194,304 slots.
-- The read of a table stops once it's past the largest one's size.
-- Laid over the bytes that were read, the plan's writes give a file that holds its last table.
-  At each moment before that, with any of a round's writes lost or any record torn, the file is a
-  table in which every tag finds its old hours or its new ones, and that keeps an empty slot if it
-  had one. No write touches the header or goes past the end.
+  zeros, and from 1 to 4,194,304 slots. They're read as that says, and no damaged table crashes the
+  decoder. The starting slot follows the formula above.
+- `create` saves an empty table, of 3 to 4,194,304 slots. The read of a table stops once it's past
+  the largest one's size.
+- What's proved of a plan's slots holds for the file's bytes too, with any of a round's writes lost
+  or any record torn. No write touches the header or goes past the end.
 - An update locks and reads the file, and writes one flag in each sector again, unchanged. Then it
   makes exactly the plan's writes, round by round. Each round is synced and then followed by the
-  whole pause, and nothing follows a failure. Nothing else edits, replaces or resizes a table.
+  whole pause, and nothing follows a failure.
+- No other code in `doortable` edits, replaces or resizes a table. Nothing stops another program
+  from doing so.
 
 **The command.**
-- An update is given the table, the changes and the pause that were read from the command line. The
-  pause is 50 ms by default. A dry run is given the same table and changes, and writes nothing.
-- Changes are only taken from a list that's empty or ends in LF.
-- Each stranded record is logged before an update's first write, and by a dry run. No other record
-  is logged as stranded, and a refused run logs none. The lines' order and wording, that each is
-  logged only once, and that they've left the program before that write are only tested.
-- An update that finishes logs a line for each tag that didn't fit. What it says is only tested.
+- An update uses the table, the list and the pause that the command line gives. The pause is 50 ms
+  by default. A dry run uses the same table and list, and writes nothing.
+- A list is only accepted if it's empty or ends in LF.
+- A line for each stranded record is handed to standard error before an update's first write, and by
+  a dry run. No other record is called stranded, and none is in a refused run.
+- An update that finishes hands standard error a line for each tag that didn't fit.
 - An update only gives exit code 0 or 1 once it's finished, and then 0 exactly when every tag
   fitted. After exit code 2 no table has been edited.
-- No damaged table crashes the decoder.
 
 ## What's only tested
 - That the planner always finds a plan that passes, and leaves the table tidy. The tests try all
   tables of four slots over six kinds of slot, and random ones after kills.
-- That a second run ends with the same tags and hours as an unbroken one.
+- That a second run finishes the job, with the same tags and hours as an unbroken one.
 - Reading the options, the list of changes and the register, the wording of all output, what `show`
   and `find` print, and the other exit codes. The whole program is compared with a plain list of
   tags.
-- That a reconcile's additions get room in the register's order, that its summary is an update's,
-  that its dry run prints the same, and that what `show` prints is a register.
+- The warnings that a tag wasn't in the table, and that a lost tag still works.
+- That a reconcile's lines, and those for stranded tags, have left the program before the first
+  write, so that a kill can't lose them. That each stranded record is named only once.
+- That additions get room in their order in a register, or in a list that has replacements.
+- That a reconcile's summary is an update's, that its dry run prints the same, and that what `show`
+  prints is a register.
 - That an update goes on, and keeps its exit code, when its output is lost.
 - That the largest table works, and that a larger size or file gives exit code 2 and the limit.
 - That the locks keep two runs apart.
@@ -225,6 +231,8 @@ then whichever of a round's writes have landed, and whatever a half-written reco
   killed.
 
 ## What's assumed
+- The door has this very file open, and not one that it replaced. The program can't tell, so an
+  update of the wrong file exits with 0.
 - The door reads the file afresh for each search, and a search takes less than the pause. On this
   door it takes less than 50 ms, which is the default.
 - No other program writes or replaces the table during an update, which could then lose tags and
