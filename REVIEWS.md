@@ -66,3 +66,51 @@ Each of these was seen and could hurt a user, but the documents allow it.
 
 A list that's cut between two lines is obeyed, and a stranded tag is wiped unnamed if standard error
 can't be written. Both were seen too, and the owner has already accepted them.
+
+## 2027-01-09, a second look at the same code
+No new bug. The code hasn't changed since the review above, so its bug and its points still stand.
+
+### What was tried
+All of it was on the built program, in places that the first review left out.
+- Nearly every system call of `update`, `reconcile`, `show` and `create` made to fail in turn, with
+  seven errors each, and a limit on file size. No tag got wrong hours, and an update that had edited
+  the table never exited with 2, or with 0 before it was done.
+- 500 tables that each went through 12 different updates, reconciles and tidies. Each run was killed
+  at a random write, and the next began on what it left. A separate door checked each of 155,000
+  real writes, and a second run always gave the same tags and exit code as an unbroken one.
+- Runs that queue for the lock, eight `create`s of one name, a killed `create`, and an update that's
+  stopped and continued hundreds of times. No pause was shorter than 50 ms.
+- Slow pipes, sockets and terminals, blocking or not, as input and output. Standard input that's
+  closed, a folder or partly read, and a list of 2.3 GB.
+- Latin-1 and other odd file names, a deleted working folder, and tables that have another owner or
+  a second link, or are in a shared folder.
+- 1,400 half-full tables of numbered, evenly spaced, decimal or byte-reversed tags, in search of a
+  pattern that's slow. Changing every tag took 45 rounds at worst, which is 2.3 seconds of pauses.
+
+### For the owner to decide
+Each of these was seen and could hurt a user, but the documents allow it.
+1. **An older reconcile can undo a newer one, and let a lost tag back in.** Runs that wait for the
+   table don't get it in order, and each keeps the register that it read before waiting. During a
+   slow update I started a reconcile, deleted tag 1 from the register, and a second or two later
+   started another. In 17 trials of 40 the older one went last, and tag 1 worked in the end, though
+   the register didn't have it. All three runs exited with 0, with nothing on standard error. The
+   only sign was the older run's `add 00000001 07:00-22:00`. A reconcile from a timer could do this
+   to one run by hand. Should a run that had to wait check that its register hasn't changed?
+2. **A killed replacement in a full table blocks the next one, and `tidy` doesn't say so.** With
+   tags 1, 2 and 3 in five slots, `replace 1 9` was killed just before it removed tag 1. `tidy`
+   then exited with 0 and no warning, with both 1 and 9 working. `replace 2 8` exited with 1, since
+   8 "won't fit", so two lost tags worked. Running the first list again mends it, but no message
+   points there. Should `tidy` warn of a table that's past its limit?
+3. **A table in a folder like /tmp can be refused, with advice to remove it.** If the folder has
+   mode 1777, and the table has a second hard link or belongs to another user, such as the door's,
+   an update exits with 2, even for root. A library's message says `Someone may have planted it.
+   Remove it, or write to a folder of your own`. Whoever removes or copies the table then edits one
+   that the door doesn't have open. With the other owner, a dry run exited with 0. README.md doesn't
+   mention this refusal. Should it?
+4. **A reconcile that's piped into a script which calls `find` can hang for good.** It holds the
+   table while it waits for its reader, and the reader waits for the table. That happened with
+   50,000 changes and not with 12,000, so it's unlikely in a laundry. Nothing was written.
+
+A line in NOTES.md says a little too much: "If a register has a bad line and no `end`, both are
+reported." If the register also stops partway through a line, only the cut is reported. It's refused
+either way.
