@@ -1,8 +1,8 @@
 // These tests run the real main on a simulated machine.
 import random
 import server/scenarios {
-  CommandResult, check_all_or_nothing, check_concurrent, power_loss, read_file_bytes, run_command,
-  set_disk_fault, start_command, wait, write_file,
+  CommandResult, HostProcess, check_all_or_nothing, check_concurrent, power_loss, read_file_bytes,
+  run_command, set_disk_fault, start_command, wait, write_file,
 }
 import ./door { Hours, Record, Slot, Slots }
 import ./samples { drawn, tag }
@@ -1015,5 +1015,34 @@ test "a replacement that's cut short leaves one of its tags, and a second run fi
 
     expect run_command("update t c").exit_code == model.exit_code()
     expect shown_listing() == model.after
+  })
+}
+
+const outdated = refusal("the register has changed since this run read it; run it again")
+
+// Keeps other runs from the table "t", which has to be tidy, for about this long from now.
+fn hold_table(time: Duration) {
+  _ = start_command("tidy t --pause {time}")
+  wait(10ms)
+}
+
+fn result_of(command: HostProcess) -> CommandResult {
+  exit_code = command.wait_for_exit(1m) else panic("it never ended")
+  CommandResult { exit_code, stdout: command.stdout(), stderr: command.stderr() }
+}
+
+test "an older reconcile doesn't let a lost tag back in" with scenarios {
+  with_three_tags(() => {
+    staying = "2 07:00-22:00\n3 07:00-22:00\nend\n"
+    write_file("r", "1 07:00-22:00\n" + staying)
+    hold_table(3s)
+    older = start_command("reconcile t r")
+    wait(each(100ms, 1s, 2.5s))
+    write_file("r", staying)
+
+    expect run_command("reconcile t r").exit_code == 0
+    result = result_of(older)
+    expect run_command("find t 1").exit_code == 1
+    expect result == outdated
   })
 }
