@@ -39,6 +39,23 @@ claim before update.preview(table, request) {
 
 claim never uses table_file.Editor.carry_out except [update.perform]
 
+// Nothing is planned from a register's file unless its name gave the same bytes under the lock.
+claim before update.prepare_request(_, request) {
+  request is :list(_) or every io.reader_or_stdin(source) returned reader {
+    if source is some(path) and reader.size() is not none {
+      every io.Reader.read_all(_, _) returned bytes { was_read_under_lock(path, bytes) }
+    }
+  }
+}
+
+spec fn was_read_under_lock(path: Path, bytes: [u8]) -> Bool {
+  io.File.lock returned _ and after io.File.lock(_, _, _) returned _ {
+    any io.Reader.read_all(reader, _) returned again {
+      reader.name == path.display() and again == bytes
+    }
+  }
+}
+
 // Tags are only named as stranded in the table that was read.
 claim before report.name_stranded(slots) {
   any io.File.read_all(_, _) returned bytes { layout.spells(bytes, slots) }

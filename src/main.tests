@@ -1,4 +1,5 @@
 // These tests run the real main on a simulated machine.
+import file_details
 import random
 import server/scenarios {
   CommandResult, HostProcess, check_all_or_nothing, check_concurrent, power_loss, read_file_bytes,
@@ -1044,5 +1045,71 @@ test "an older reconcile doesn't let a lost tag back in" with scenarios {
     result = result_of(older)
     expect run_command("find t 1").exit_code == 1
     expect result == outdated
+  })
+}
+
+// The ways for another program to change what the name "r" holds.
+type Saving = in_place | by_rename | by_link | removed | unreadable | as_folder
+
+// Returns what can be read by that name afterward.
+fn save_register(saving: Saving, bytes: [u8]) -> List<u8>? {
+  if saving is not :in_place | :by_rename { io.remove("r") }
+  match saving {
+    :in_place => {
+      file = io.open_to_write("r")
+      file.resize(0)
+      file.add(bytes)
+    }
+    :by_rename | :unreadable => io.save("r", bytes)
+    :by_link => {
+      io.save("elsewhere", bytes)
+      file_details.make_symlink("elsewhere", "r")
+    }
+    :removed => {}
+    :as_folder => io.make_folders("r")
+  }
+
+  if saving is :unreadable { file_details.chmod("r", 0) }
+  io.read("r") catch _ { none }
+}
+
+// Leaves the bytes alone, or changes, drops or adds one.
+fn random_edit(edit rng: random.Rng, take bytes: List<u8>) -> List<u8> {
+  at = rng.below(bytes.size)
+  match rng.below(4) {
+    0 => bytes[at] ^= 1
+    1 => _ = bytes.remove(at)
+    2 => bytes.push('\n')
+    else => {}
+  }
+
+  bytes
+}
+
+test "a reconcile that waited goes on just if its register's name holds the same bytes" (
+  seed: Int,
+  saving: Saving,
+  is_dry_run: Bool,
+) with scenarios {
+  var rng = random.new(seed)
+  slots = random_table(edit rng)
+  with_slots(slots, () => {
+    _ = write_random_register(edit rng, shown_listing())
+    first = io.read("r")
+    options = "--max-removals {rng.below(4)}{if is_dry_run { " -n" } else { "" }}"
+    write_file("alone", layout.encode(slots))
+    alone = run_command("reconcile alone r {options}")
+
+    lock = io.lock("t")
+    command = start_command("reconcile t r {options}")
+    wait(100ms)
+    held = save_register(saving, random_edit(edit rng, first))
+    _ = take lock
+
+    if held == first {
+      expect result_of(command) == alone and read_file_bytes("t") == read_file_bytes("alone")
+    } else {
+      expect result_of(command) == outdated and slots_on_disk() == slots
+    }
   })
 }
