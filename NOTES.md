@@ -25,6 +25,8 @@ None.
 14. A replacement changes no other tag's hours.
 15. A replacement never loses the hours. After every write the door finds OLD or NEW, since rule 7
     needs one of them.
+16. A reconcile that waited never carries out a register file's outdated contents.
+17. A refused run changes nothing.
 
 ## Other rules
 What's said of an update goes for a reconcile too.
@@ -48,6 +50,9 @@ What's said of an update goes for a reconcile too.
 - A register's last line needs its LF too, even if it's `end`, which is in lower case. If a register
   has a bad line and no `end`, both are reported.
 - A reconcile reads its whole register before it waits for the table, and compares the two after.
+  A changed register is reported after a table that can't be used, and before any conflict with it.
+- A REGISTER of `/dev/stdin` or `/dev/fd/N` that leads to an ordinary file is checked, though only
+  an edit in place shows there. `-` never is.
 - A reconcile's summary is that of an update whose list has the changes in the register's order.
 - Removals make room first, wherever they are in the list. Each NEW takes the room that its OLD
   leaves, and additions take the rest in their order.

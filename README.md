@@ -51,6 +51,9 @@ standard error can't be written, the update still goes on.
 | 3 | The disk failed partway. The table still works, and a second run finishes the job |
 | 101 | `show`, `find` or a dry run couldn't print, or the program found a bug in itself |
 
+Runs take turns with the table. **Waiting runs, updates too, get it in no set order**, so if one has
+to follow another, don't start it until the other has ended.
+
 If someone has already replaced the file, restart the door once, since it still has the old one.
 
 ## Replacing a lost tag
@@ -106,6 +109,14 @@ can't be printed, it warns and goes on. The summary follows once it has finished
 
 The rest is as for an update, and the table is compared once the run has it to itself. Additions get
 room in the register's order. A stranded tag is named, and added again if it's in the register.
+
+If REGISTER names an ordinary file, it's read again once the run has the table, in a dry run too.
+If it has other bytes by then, or is gone or unreadable, the run is refused:
+
+    doortable: the register has changed since this run read it; run it again
+
+**Standard input and pipes can't be checked.** An older reconcile that's fed by one can undo a newer
+one, and let a lost tag back in.
 
 ## How it works
 An update is a series of *rounds*, whose writes are safe to land in any order. Each is followed by a
@@ -177,6 +188,8 @@ then whichever of a round's writes have landed, and whatever a half-written reco
   hours. With 1, those that didn't fit are as they were, and the rest match.
 - A register is only accepted if it ends in LF and has an `end` line. Which lines count as `end` is
   only tested.
+- A register from an ordinary file is only acted on, even in a dry run, if its name gave the same
+  bytes again after the table was locked.
 - A reconcile that would remove more tags than `--max-removals`, which is 10 by default, writes
   nothing. They're counted in the table as it was read under the lock.
 - A register only conflicts with the table for that reason, or for hours that a list couldn't give
@@ -223,6 +236,7 @@ then whichever of a round's writes have landed, and whatever a half-written reco
 - That additions get room in their order in a register, or in a list that has replacements.
 - That a reconcile's summary is an update's, that its dry run prints the same, and that what `show`
   prints is a register.
+- That a register that's saved again with the same bytes is accepted, and so is one from a pipe.
 - That an update goes on, and keeps its exit code, when its output is lost.
 - That the largest table works, and that a larger size or file gives exit code 2 and the limit.
 - That the locks keep two runs apart.

@@ -5,7 +5,8 @@ import ./changes { ChangeList }
 import ./door { Tag }
 import ./layout
 import ./notation { hours_text, tag_text }
-import ./register { Register }
+import ./register
+import ./register_file
 import ./report
 import ./table_file
 import ./update { Request }
@@ -157,17 +158,6 @@ fn read_changes(file: cli.FileOrDash) -> ChangeList {
   changes.parse(io.reader_or_stdin(file.path()).read_all())
 }
 
-fn read_register(file: cli.FileOrDash) -> Register {
-  // No register is taken from a file that stops before its `end`, or partway through a line.
-  claim if succeeds {
-    io.Reader.read_all.calls.size == 1 and every io.Reader.read_all(_, _) returned bytes {
-      bytes.last() == '\n' and register.has_end(bytes)
-    }
-  }
-
-  register.parse(io.reader_or_stdin(file.path()).read_all())
-}
-
 // Whether the command names this table, and the request was read from its list or its register.
 spec fn is_asked_by(command: Command, path: Path, request: Request) -> Bool {
   match command {
@@ -175,9 +165,11 @@ spec fn is_asked_by(command: Command, path: Path, request: Request) -> Bool {
       and request is :list(asked)
       and any read_changes(source) returned listed { source == file and identical(listed, asked) }
     :reconcile(table, file, options) => path == table.path()
-      and request is :register(given, max_removals)
+      and request is :register(given, max_removals, _)
       and max_removals == options.max_removals.count
-      and any read_register(source) returned listed { source == file and identical(listed, given) }
+      and any register_file.read(source) returned reading {
+        source == file.path() and identical(reading.register, given)
+      }
     :tidy(table, _) => path == table.path()
       and request is :list(asked)
       and asked.changes.is_empty()
@@ -250,7 +242,7 @@ fn update_table(table: Path, request: Request, options: Update) -> Exit {
   if options.dry_run {
     details = match request {
       :list(_) => report.writes(outcome.plan)
-      :register(_, _) => report.access_changes(outcome.plan)
+      :register(_, _, _) => report.access_changes(outcome.plan)
     }
 
     for line in details { Console.print(line) }
@@ -290,7 +282,8 @@ fn run(command: Command) -> Exit {
     :update(table, file, options) => update_table(table.path(), :list(read_changes(file)), options)
     :reconcile(table, file, options) => {
       // The register comes before the lock, since a `show` of this table may be writing it.
-      request = Request.register(read_register(file), options.max_removals.count)
+      reading = register_file.read(file.path())
+      request = Request.register(reading.register, options.max_removals.count, reading.source)
       update_table(table.path(), request, Update { dry_run: options.dry_run, pause: options.pause })
     }
     :tidy(table, options) => update_table(table.path(), :list(ChangeList.new()), options)
@@ -345,6 +338,8 @@ fn main() -> u8 {
         :refused,
         "this would remove {over.count} of the door's tags, and --max-removals is {over.limit}",
       )
+      register_file.Outdated(_) =>
+        stop(:refused, "the register has changed since this run read it; run it again")
       table_file.CutShort(cut) =>
         stop(:cut_short, "{cut.cause}; the table still works, so run this again to finish")
       NotATag(bad) => stop(:refused, "{bad.text} isn't a tag's hexadecimal number")

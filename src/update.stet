@@ -6,12 +6,13 @@ import ./on_disk
 import ./plan { Plan }
 import ./planner
 import ./register { Register }
+import ./register_file { Source }
 import ./report
 import ./safety { answers_old_or_new, finds_lost_or_new, wanted }
 import ./table_file { was_read }
 
 // A request only becomes changes once the table has been read, under its lock.
-pub type Request = list(ChangeList) | register(Register, max_removals: Int)
+pub type Request = list(ChangeList) | register(Register, max_removals: Int, source: Source?)
 
 pub data Outcome { plan: Plan, no_room: List<Tag> }
 
@@ -115,7 +116,7 @@ spec fn keeps_to(approved: Plan, request: Request) -> Bool {
     :list(list) => not list.is_refused(approved.before)
       and identical(approved.replacements, list.replacements)
       and every tag, change in approved.changes { list.asks(approved.before, tag) == change }
-    :register(listed, max_removals) => not listed.is_refused(approved.before, max_removals)
+    :register(listed, max_removals, _) => not listed.is_refused(approved.before, max_removals)
       and every tag, change in approved.changes { listed.hours.get(tag) == change.hours() }
   }
 }
@@ -124,7 +125,7 @@ spec fn keeps_to(approved: Plan, request: Request) -> Bool {
 pub spec fn is_for(outcome: Outcome, path: Path, request: Request) -> Bool {
   was_read(path, outcome.plan.before) and keeps_to(outcome.plan, request) and match request {
     :list(list) => is_updated(outcome.plan.before, list, outcome.plan.after, outcome.no_room)
-    :register(listed, _) =>
+    :register(listed, _, _) =>
       is_reconciled(outcome.plan.before, listed, outcome.plan.after, outcome.no_room)
   }
 }
@@ -189,29 +190,36 @@ fn prepare_register(slots: Slots, listed: Register, max_removals: Int) -> Outcom
 fn prepare_request(slots: Slots, request: Request) -> Outcome {
   claim fails == match request {
     :list(list) => list.is_refused(slots)
-    :register(listed, max_removals) => listed.is_refused(slots, max_removals)
+    :register(listed, max_removals, _) => listed.is_refused(slots, max_removals)
   }
 
   match request {
     :list(list) => prepare_list(slots, list)
-    :register(listed, max_removals) => prepare_register(slots, listed, max_removals)
+    :register(listed, max_removals, _) => prepare_register(slots, listed, max_removals)
   }
+}
+
+// Runs don't get the table in order, so a newer register may have been carried out during the wait.
+fn check_source(request: Request) {
+  if request is :register(_, _, some(source)) { source.check() }
 }
 
 // Only needs permission to read the table.
 pub fn preview(path: Path, request: Request) -> Outcome {
   claim never uses table_file.Editor.carry_out
-  claim never uses files except [table_file.read]
+  claim never uses files except [table_file.read, Source.check]
   claim if succeeds { is_for(result, path, request) }
   claim if succeeds { report.has_named_stranded(result.plan.before) }
 
-  outcome = prepare_request(table_file.read(path), request)
+  slots = table_file.read(path)
+  check_source(request)
+  outcome = prepare_request(slots, request)
   report.name_stranded(outcome.plan.before)
   outcome
 }
 
 pub fn perform(path: Path, request: Request, pause: Duration) -> Outcome {
-  claim never uses files except [table_file.open_to_edit, table_file.Editor.carry_out]
+  claim never uses files except [table_file.open_to_edit, Source.check, table_file.Editor.carry_out]
 
   // A plan is only carried out on the bytes that it's safe for, and with the whole pause.
   claim before table_file.Editor.carry_out(editor, approved, wait) {
@@ -246,9 +254,10 @@ pub fn perform(path: Path, request: Request, pause: Duration) -> Outcome {
   claim fails table_file.CutShort or succeeds or report.access_changes never called
 
   editor = table_file.open_to_edit(path)
+  check_source(request)
   outcome = prepare_request(editor.slots, request)
   report.name_stranded(outcome.plan.before)
-  if request is :register(_, _) { report.announce(outcome.plan) }
+  if request is :register(_, _, _) { report.announce(outcome.plan) }
   editor.carry_out(outcome.plan, pause)
   outcome
 }
@@ -315,9 +324,10 @@ pub proof fn a_reconcile_can_be_cut_short(
   approved: Plan,
   listed: Register,
   max_removals: Int,
+  source: Source?,
   seen: Slots,
 ) {
-  require keeps_to(approved, :register(listed, max_removals))
+  require keeps_to(approved, :register(listed, max_removals, source))
   require answers_old_or_new(approved.before, approved.changes, seen)
   claim every tag, _ in listed.hours {
     answer(approved.before, tag) is none or answer(seen, tag) is not none

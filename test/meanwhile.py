@@ -1,0 +1,91 @@
+#!/usr/bin/env python3
+"""Plays the other programs that hold the table or change files during a run.
+
+These cases need real pipes, locks or /proc, which the simulated machine doesn't have.
+"""
+import contextlib
+import fcntl
+import os
+import subprocess
+import time
+from pathlib import Path
+
+PROGRAM = os.environ["PROGRAM"]
+TABLE = Path("door.tab")
+REGISTER = Path("register")
+OUTDATED = "doortable: the register has changed since this run read it; run it again\n"
+
+
+def start(script):
+    """Starts a line of shell, in which `$PROGRAM` is the program."""
+    return subprocess.Popen(
+        script, shell=True, stdout=subprocess.PIPE, stderr=subprocess.PIPE, text=True
+    )
+
+
+def finish(run):
+    """Returns the exit code, standard output and standard error."""
+    output, errors = run.communicate(timeout=60)
+    return run.returncode, output, errors
+
+
+def reset():
+    """Makes a table that has tag 1, and a register that has tag 2. Returns the table's bytes."""
+    TABLE.unlink(missing_ok=True)
+    REGISTER.unlink(missing_ok=True)
+    REGISTER.write_text("2 07:00-22:00\nend\n")
+    subprocess.run([PROGRAM, "create", TABLE, "--slots", "8"], check=True)
+    assert finish(start("echo 'add 1 07:00-22:00' | $PROGRAM update door.tab - --pause 0s"))[0] == 0
+    return TABLE.read_bytes()
+
+
+@contextlib.contextmanager
+def locked_table():
+    with TABLE.open("rb") as table:
+        fcntl.flock(table, fcntl.LOCK_EX)
+        yield table
+
+
+def wait_until(is_ready):
+    deadline = time.monotonic() + 60
+    while not is_ready():
+        assert time.monotonic() < deadline, "the run never got that far"
+        time.sleep(0.005)
+
+
+def is_at_table(run):
+    """Whether the run has opened the table, and so has read its list or its register."""
+    with contextlib.suppress(FileNotFoundError):
+        return any(TABLE.samefile(opened) for opened in Path(f"/proc/{run.pid}/fd").iterdir())
+
+
+def a_pipe_takes_the_registers_name():
+    before = reset()
+    with locked_table():
+        run = start("exec $PROGRAM reconcile door.tab register")
+        wait_until(lambda: is_at_table(run))
+        REGISTER.unlink()
+        os.mkfifo(REGISTER)
+    assert finish(run) == (2, "", OUTDATED)
+    assert TABLE.read_bytes() == before
+
+
+def streams_are_not_read_again():
+    for script in [
+        "$PROGRAM reconcile door.tab - < register",
+        "$PROGRAM reconcile door.tab /dev/stdin < register",
+        "cat register | $PROGRAM reconcile door.tab /dev/stdin",
+        "mkfifo pipe; cat register > pipe & $PROGRAM reconcile door.tab pipe",
+        "{ $PROGRAM show door.tab | sed s/1/2/; echo end; } | $PROGRAM reconcile door.tab /dev/fd/0",
+    ]:
+        reset()
+        with locked_table():
+            run = start(script)
+            time.sleep(0.2)
+        code, _, errors = finish(run)
+        assert (code, errors) == (0, ""), f"{script}: exit code {code}: {errors}"
+        assert finish(start("$PROGRAM show door.tab")) == (0, "00000002 07:00-22:00\n", "")
+
+
+a_pipe_takes_the_registers_name()
+streams_are_not_read_again()
