@@ -1113,3 +1113,18 @@ test "a reconcile that waited goes on just if its register's name holds the same
     }
   })
 }
+
+const restart_and_run_again = "doortable: the table was deleted or replaced during this update; restart the door, then run this again"
+
+test "an update whose table is replaced says to restart the door" with scenarios {
+  with_three_tags(() => {
+    write_file("c", "replace 1 9\n")
+    command = start_command("update t c")
+    wait(120ms)
+    io.copy_file("t", "new")
+    io.rename("new", "t")
+
+    result = result_of(command)
+    expect result.exit_code == 3 and result.stderr.lines().last() == restart_and_run_again
+  })
+}
