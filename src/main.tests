@@ -3,7 +3,7 @@ import file_details
 import random
 import server/scenarios {
   CommandResult, HostProcess, check_all_or_nothing, check_concurrent, power_loss, read_file_bytes,
-  run_command, set_disk_fault, start_command, wait, write_file,
+  remove_file, run_command, set_disk_fault, start_command, wait, write_file,
 }
 import ./door { Hours, Record, Slot, Slots }
 import ./samples { drawn, tag }
@@ -1126,5 +1126,44 @@ test "an update whose table is replaced says to restart the door" with scenarios
 
     result = result_of(command)
     expect result.exit_code == 3 and result.stderr.lines().last() == restart_and_run_again
+  })
+}
+
+// What can happen to the name "t" during a run.
+type Mishap = deleted | replaced
+
+// These calls take no time, so a run can't go on partway through them.
+fn Mishap.happen(self) {
+  bytes = layout.encode(slots_on_disk())
+  remove_file("t")
+  if self is :replaced { write_file("t", bytes) }
+}
+
+test "whenever an update is cut short, it says to restart the door just if its file has no name"
+    with scenarios {
+  with_slots(laundry, () => {
+    write_file("c", "replace 12 4\n")
+    write_file("r", "1 06:00-22:00\n4 10:00-18:00\n0a1b2c3d 06:00-22:00\nend\n")
+    write_file("finished", layout.encode(laundry))
+    (verb, file) = each(("update", "c"), ("reconcile", "r"))
+    expect run_command("{verb} finished {file}").exit_code == 0
+
+    (has_other_name, is_disk_failing) = each((false, false), (false, true), (true, true))
+    if has_other_name { file_details.make_hard_link("t", "other") }
+    doors_file = io.open("t")
+    command = start_command("{verb} t {file} --pause 5ms")
+    wait(Duration.from_ms(each(10..50)))
+    has_every_write = doors_file.read_all() == read_file_bytes("finished")
+    each(Mishap.all).happen()
+    if is_disk_failing { set_disk_fault(:error, optional: true) }
+
+    result = result_of(command)
+    if has_every_write and result.exit_code == 0 { return }
+    expect result.exit_code == 3
+    if has_other_name {
+      expect result.stderr.ends_with("; the table still works, so run this again to finish\n")
+    } else {
+      expect result.stderr.lines().last() == restart_and_run_again
+    }
   })
 }
