@@ -12,7 +12,8 @@ None.
 5. Nobody is left out silently. A finished update has made every change, or named the tag that
    didn't fit.
 6. The door sees the update: the file is edited in place, and is never replaced or resized.
-7. If an update or a reconcile is cut short, running it again finishes it.
+7. If an update or a reconcile is cut short, running it again finishes it. If the table was deleted
+   or replaced, the run says to restart the door first.
 8. A list or a register that stops partway through a line changes nothing.
 9. No stranded tag is wiped before it has been named, unless standard error can't be written.
 10. After a reconcile that exits with 0, the door finds exactly the register's tags, each with its
@@ -72,6 +73,9 @@ What's said of an update goes for a reconcile too.
 - An update has the table to itself: other runs, even `show` and `find`, wait for it.
 - An update first writes one flag in each sector again, unchanged, even if it has nothing else to
   do. That saves what an earlier run failed to sync. Those writes aren't listed or counted.
+- A table only counts as deleted or replaced once its file has no name at all. One that was renamed,
+  or has another hard link, is updated as usual. One that goes after the last sync isn't noticed.
+- If the disk fails and the table has lost its name too, the advice is to restart the door.
 - An update that can't print its summary warns of that, and keeps its exit code of 0 or 1.
 - A moved tag gets zeros in its slot's three unused bytes, which mean nothing to the door.
 - A removed tag's number stays in its inactive slot until the slot is used again.

@@ -48,13 +48,17 @@ standard error can't be written, the update still goes on.
 | 0 | Done, and on the disk |
 | 1 | The tags named on standard error won't fit, and the rest is done. For `find`, no such tag |
 | 2 | Refused, with nothing changed |
-| 3 | The disk failed partway. The table still works, and a second run finishes the job |
+| 3 | The disk failed partway, and the table still works, or the file was deleted or replaced. A second run finishes the job, once you've done what the last line says |
 | 101 | `show`, `find` or a dry run couldn't print, or the program found a bug in itself |
 
 Runs take turns with the table. **Waiting runs, updates too, get it in no set order**, so if one has
 to follow another, don't start it until the other has ended.
 
-If someone has already replaced the file, restart the door once, since it still has the old one.
+If someone has already replaced the file, restart the door once, since it still has the old one. If
+the file loses its last name before an update has made all its writes, the exit code is 3, and the
+last line is:
+
+    doortable: the table was deleted or replaced during this update; restart the door, then run this again
 
 ## Replacing a lost tag
 In a list of changes, this line hands a lost tag's hours to a new one:
@@ -238,6 +242,7 @@ then whichever of a round's writes have landed, and whatever a half-written reco
   prints is a register.
 - That a register that's saved again with the same bytes is accepted, and so is one from a pipe.
 - That an update goes on, and keeps its exit code, when its output is lost.
+- That a run notices when its table is deleted or replaced partway, and says to restart the door.
 - That the largest table works, and that a larger size or file gives exit code 2 and the limit.
 - That the locks keep two runs apart.
 - What the system does with the writes, syncs and pauses. A simulated disk has a power cut or an

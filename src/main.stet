@@ -340,8 +340,12 @@ fn main() -> u8 {
       )
       register_file.Outdated(_) =>
         stop(:refused, "the register has changed since this run read it; run it again")
-      table_file.CutShort(cut) =>
-        stop(:cut_short, "{cut.cause}; the table still works, so run this again to finish")
+      table_file.CutShort(:failed(cause)) =>
+        stop(:cut_short, "{cause}; the table still works, so run this again to finish")
+      table_file.CutShort(:lost_name) => stop(
+        :cut_short,
+        "the table was deleted or replaced during this update; restart the door, then run this again",
+      )
       NotATag(bad) => stop(:refused, "{bad.text} isn't a tag's hexadecimal number")
     }
   }

@@ -1,5 +1,6 @@
 // The table's file, which the door keeps open. The locks here only keep our own runs apart, since
 // the door takes none.
+import file_details
 import io
 import ./door { Slots }
 import ./layout { bytes_of, offset_of, spells }
@@ -26,6 +27,9 @@ pub spec fn was_read(path: Path, slots: Slots) -> Bool {
     file.name == path.display() and spells(bytes, slots)
   }
 }
+
+// A file that has been deleted or replaced lives on with no name, for whoever has it open.
+fn is_nameless(file: io.File) -> Bool { file_details.metadata_of(file).links == 0 }
 
 fn read_slots(file: io.File) -> Slots {
   stat = file.stat()
@@ -66,8 +70,9 @@ pub fn open_to_edit(path: Path) -> Editor {
   Editor { file, slots }
 }
 
-// Some of a plan's writes may have been made, and the rest weren't.
-pub data CutShort { cause: io.Error }
+// Some of a plan's writes may have been made, and the rest weren't. If the file has lost its name,
+// a second run can't reach the table that the door has open.
+pub type CutShort = failed(io.Error) | lost_name
 
 // The sync keeps a power cut from mixing this round with the next. The pause does the same for a
 // search that the door has already begun.
@@ -157,7 +162,7 @@ pub fn Editor.carry_out(take self, plan: Plan, pause: Duration) {
       }
   }
 
-  claim never uses files except [write_round]
+  claim never uses files except [write_round, is_nameless]
 
   claim if succeeds {
     write_round never failed and write_round.calls.size == 1 + plan.rounds.size
@@ -167,6 +172,8 @@ pub fn Editor.carry_out(take self, plan: Plan, pause: Duration) {
     write_round(@file, resaving_round(@slots), pause)
     for round in plan.rounds { write_round(@file, round, pause) }
   } catch cause {
-    fail CutShort { cause }
+    // A sync fails once the file has no name. A disk that can't say if it has one has failed.
+    has_lost_name = is_nameless(@file) catch _ { false }
+    fail if has_lost_name { CutShort.lost_name } else { CutShort.failed(cause) }
   }
 }

@@ -87,5 +87,23 @@ def streams_are_not_read_again():
         assert finish(start("$PROGRAM show door.tab")) == (0, "00000002 07:00-22:00\n", "")
 
 
+def replace_table():
+    subprocess.run("cp door.tab new && mv new door.tab", shell=True, check=True)
+
+
+def the_table_is_replaced_during_an_update():
+    before = reset()
+    run = start("echo 'replace 1 9' | $PROGRAM update door.tab - --pause 1s")
+    wait_until(lambda: TABLE.read_bytes() != before)
+    replace_table()
+    code, output, errors = finish(run)
+    assert (code, output) == (3, "")
+    assert errors.splitlines()[-1] == (
+        "doortable: the table was deleted or replaced during this update; "
+        "restart the door, then run this again"
+    )
+
+
 a_pipe_takes_the_registers_name()
 streams_are_not_read_again()
+the_table_is_replaced_during_an_update()
