@@ -1167,3 +1167,38 @@ test "whenever an update is cut short, it says to restart the door just if its f
     }
   })
 }
+
+fn already_worked(tag: Str) -> Text {
+  "doortable: {tag} already worked, and still does; check that it's the new tag\n"
+}
+
+test "a mistyped replacement is made, with a warning that its new tag already worked"
+    with scenarios {
+  with_slots(table_of(16, [active(1, 6, 22), active(2, 6, 22), active(3, 10, 18)]), () => {
+    scan = "longest scan: 2 slots, was 2\n"
+    expect run_command("update t -", input: "replace 9 1\n") == CommandResult {
+      stdout: "0 added, 0 changed, 0 removed, 0 hidden copies cleaned up\n{scan}0 writes in 0 rounds\n",
+      stderr: already_worked("00000001") + "doortable: 00000009 wasn't in the table\n",
+    }
+
+    writes = "round 1\n  slot 9: mark removed\nround 2\n  slot 9: mark empty\n"
+    summary =
+      "0 added, 0 changed, 1 removed, 0 hidden copies cleaned up\n{scan}2 writes in 2 rounds\n"
+    stderr = already_worked("00000002")
+    expect run_command("update t - --dry-run", input: "replace 1 2\n")
+      == CommandResult { stdout: writes + summary, stderr }
+    expect run_command("update t -", input: "replace 1 2\n")
+      == CommandResult { stdout: summary, stderr }
+    expect run_command("show t").stdout == "00000002 06:00-22:00\n00000003 10:00-18:00\n"
+
+    write_file("r", "2 06:00-22:00\n3 10:00-18:00\n4 10:00-18:00\nend\n")
+    expect run_command("reconcile t r") == CommandResult {
+      stdout: "add 00000004 10:00-18:00\n"
+        + "1 added, 0 changed, 0 removed, 0 hidden copies cleaned up\n{scan}2 writes in 2 rounds\n",
+    }
+
+    expect run_command("reconcile t -", input: "2 06:00-22:00\n4 10:00-18:00\nend\n")
+      == CommandResult { stdout: "remove 00000003  # was 10:00-18:00\n" + summary }
+    expect run_command("show t").stdout == "00000002 06:00-22:00\n00000004 10:00-18:00\n"
+  })
+}
