@@ -792,7 +792,8 @@ test "a replacement hands over the lost tag's hours, and is passed over the next
     expect run_command("update t c") == CommandResult { stdout: summary }
 
     again = run_command("update t c")
-    expect again.exit_code == 0 and again.stderr == "doortable: 00000012 wasn't in the table\n"
+    expect again.exit_code == 0
+    expect again.stderr == already_worked("00000004") + "doortable: 00000012 wasn't in the table\n"
     expect again.stdout.ends_with("\n0 writes in 0 rounds\n")
     expect run_command("show t").stdout
       == "00000001 06:00-22:00\n00000004 10:00-18:00\n0a1b2c3d 06:00-22:00\n"
@@ -870,7 +871,7 @@ test "a replacement takes the hours that an update which got in first leaves" wi
 
 // This model of a list with replacements is written from README.md and NOTES.md.
 type Line = replace(lost: Int, new: Int) | set(Int) | remove(Int)
-data Updated { after: Listing, refusal: Text? = none, warnings: Text = "" }
+data Updated { after: Listing, refusal: Text? = none, doubts: Text = "", warnings: Text = "" }
 
 const set_hours = "09:00-12:00"
 
@@ -918,6 +919,7 @@ fn updated(before: Listing, lines: [Line], capacity: Int) -> Updated {
 
       if model.refusal is not none { return Updated { after: before, refusal: model.refusal } }
       if not before.has(new) { continue }
+      model.doubts.add(already_worked("0000000{new}"))
     }
 
     if line is :replace(number, _) | :remove(number) and model.after.swap_remove(number) is none {
@@ -979,7 +981,7 @@ test "a list with replacements agrees with a plain list, and so does its dry run
 
     expect shown_listing() == model.after
     expect real.exit_code == model.exit_code()
-    expect real.stderr == stranded_lines(slots) + model.warnings
+    expect real.stderr == stranded_lines(slots) + model.doubts + model.warnings
 
     added = model.after.count((number, _) => not before.has(number))
     changed = model.after.count((number, hours) => before.has(number) and before[number] != hours)
@@ -1001,6 +1003,7 @@ test "a replacement that's cut short leaves one of its tags, and a second run fi
     model = updated(before, lines, slots.size - 2)
     command = start_command("update t c --pause 2ms")
     wait(Duration.from_ms(rng.below(40)))
+    expect slots_on_disk() == slots or command.stderr().contains(model.doubts)
     if is_killed { command.signal(:kill) } else { power_loss() }
 
     seen = shown_listing()
