@@ -64,6 +64,8 @@ What's said of an update goes for a reconcile too.
 - After a kill, a tag's true hours are those that the door finds. A stranded tag counts as missing.
 - Stranded tags are named before any other warning, and the summary counts them as hidden copies.
   A power cut can strand a tag that's being added. The second run then names it, and adds it.
+- The warnings that a NEW already worked come before the first write, so a run that's cut short has
+  given them. Those about missing tags and tags that won't fit come once the update has finished.
 - If standard error is a full pipe, an update waits for its reader before it touches the table.
   A reconcile does the same for standard output. Other runs wait meanwhile.
 - A table of one or two slots is read, though `create` never makes one.

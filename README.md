@@ -77,6 +77,12 @@ neither may be on another line.
 | Only NEW | The line is passed over, with a warning that OLD wasn't in the table |
 | Neither | The list is refused, and OLD is named |
 
+If the door finds NEW already, this may be a second run, or the tags may be swapped or mistyped. So
+unless the list is refused, each such line gets a warning, in a dry run too. They come in the list's
+order, after any stranded tags:
+
+    doortable: 0badcafe already worked, and still does; check that it's the new tag
+
 NEW takes the room that OLD leaves, ahead of any `add`, so this works in a full table. In one that's
 too overfilled for a `change`, a missing NEW is named as not fitting, and a warning says that OLD
 still works.
@@ -186,6 +192,8 @@ then whichever of a round's writes have landed, and whatever a half-written reco
 - After an update that exits with 0, the door finds NEW and not OLD. If it found OLD before, NEW has
   those hours. With 1, that holds too unless NEW didn't fit, and then OLD works as it did.
 - It changes no other tag's hours.
+- If the door finds NEW already, a warning is handed to standard error before the first write, and
+  by a dry run. A refused run gives none.
 
 **A register.**
 - After a reconcile that exits with 0, the door finds exactly the register's tags, each with its
@@ -234,7 +242,8 @@ then whichever of a round's writes have landed, and whatever a half-written reco
 - Reading the options, the list of changes and the register, the wording of all output, what `show`
   and `find` print, and the other exit codes. The whole program is compared with a plain list of
   tags.
-- The warnings that a tag wasn't in the table, and that a lost tag still works.
+- The warnings that a tag wasn't in the table, and that a lost tag still works. That a NEW is only
+  said to have worked already if it did, and just once.
 - That a reconcile's lines, and those for stranded tags, have left the program before the first
   write, so that a kill can't lose them. That each stranded record is named only once.
 - That additions get room in their order in a register, or in a list that has replacements.

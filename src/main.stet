@@ -309,8 +309,9 @@ fn main() -> u8 {
   claim result != 2 or table_file.Editor.carry_out never called
   claim result >= 2 or table_file.Editor.carry_out never failed
 
-  // A refused update names no stranded tag, and lists no change.
+  // A refused update names no tag as stranded or already working, and lists no change.
   claim result != 2 or report.name_stranded never called
+  claim result != 2 or report.name_working never called
   claim result != 2 or report.access_changes never called
 
   // An update only gives 0 or 1 once it has been made, and then 0 means that every tag fitted.

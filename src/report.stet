@@ -38,6 +38,26 @@ pub fn name_stranded(slots: Slots) {
   }
 }
 
+fn working_line(new: Tag) -> LogLine {
+  "doortable: {tag_text(new)} already worked, and still does; check that it's the new tag"
+}
+
+// Whether the log has a line for each replacement's new tag that the door found beforehand.
+pub spec fn has_named_working(plan: Plan) -> Bool {
+  every new, _ in plan.replacements {
+    answer(plan.before, new) is none or any Log.line(line) returned _ { line == working_line(new) }
+  }
+}
+
+// This is harmless in a second run, but otherwise the line's tags are swapped or mistyped.
+pub fn name_working(plan: Plan) {
+  claim has_named_working(plan)
+
+  for new, _ in plan.replacements {
+    if door.find(plan.before, new) is not none { Log.line(working_line(new)) }
+  }
+}
+
 fn access_line(tag: Tag, change: Change, was: Hours?) -> Text {
   line = match change {
     :add(hours) => "add {tag_text(tag)} {hours_text(hours)}"

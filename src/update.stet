@@ -210,11 +210,13 @@ pub fn preview(path: Path, request: Request) -> Outcome {
   claim never uses files except [table_file.read, Source.check]
   claim if succeeds { is_for(result, path, request) }
   claim if succeeds { report.has_named_stranded(result.plan.before) }
+  claim if succeeds { report.has_named_working(result.plan) }
 
   slots = table_file.read(path)
   check_source(request)
   outcome = prepare_request(slots, request)
   report.name_stranded(outcome.plan.before)
+  report.name_working(outcome.plan)
   outcome
 }
 
@@ -235,6 +237,9 @@ pub fn perform(path: Path, request: Request, pause: Duration) -> Outcome {
     report.has_named_stranded(approved.before)
   }
 
+  // A kill can't lose the warning about a replacement that may be mistyped.
+  claim before table_file.Editor.carry_out(_, approved, _) { report.has_named_working(approved) }
+
   // Nobody loses access by a register before that has been printed.
   claim before table_file.Editor.carry_out(_, approved, _) {
     request is :list(_) or report.has_announced(approved)
@@ -251,12 +256,14 @@ pub fn perform(path: Path, request: Request, pause: Duration) -> Outcome {
   // Any other failure comes before the first write, and before any tag is named.
   claim fails table_file.CutShort or succeeds or table_file.Editor.carry_out never called
   claim fails table_file.CutShort or succeeds or report.name_stranded never called
+  claim fails table_file.CutShort or succeeds or report.name_working never called
   claim fails table_file.CutShort or succeeds or report.access_changes never called
 
   editor = table_file.open_to_edit(path)
   check_source(request)
   outcome = prepare_request(editor.slots, request)
   report.name_stranded(outcome.plan.before)
+  report.name_working(outcome.plan)
   if request is :register(_, _, _) { report.announce(outcome.plan) }
   editor.carry_out(outcome.plan, pause)
   outcome
