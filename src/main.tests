@@ -1205,3 +1205,15 @@ test "a mistyped replacement is made, with a warning that its new tag already wo
     expect run_command("show t").stdout == "00000002 06:00-22:00\n00000004 10:00-18:00\n"
   })
 }
+
+const waiting = "doortable: waiting for another run to finish with the table\n"
+
+test "show waits behind a slow run, and doesn't advise ending it" with scenarios {
+  with_slots(laundry, () => {
+    hold_table(15s)
+    expect result_of(start_command("show t")) == CommandResult {
+      stdout: "00000001 06:00-22:00\n00000012 10:00-18:00\n0a1b2c3d 06:00-22:00\n",
+      stderr: waiting,
+    }
+  })
+}
