@@ -66,6 +66,10 @@ claim before report.name_stranded(slots) {
 claim before table_file.create(_, size) { 3 <= size <= 4_194_304 }
 claim before io.File.read_all(_, max_bytes) { max_bytes <= 16 + 16 * 4_194_304 }
 
+// In a wait with no end, the library would advise ending the run that has the table.
+claim before io.File.lock(_, wait, _) { wait < forever }
+claim before io.save_new(_, _, wait) { wait < forever }
+
 // Edits a laundry door's table of key tags while the door is using it.
 data Options { command: Command }
 

@@ -1217,3 +1217,43 @@ test "show waits behind a slow run, and doesn't advise ending it" with scenarios
     }
   })
 }
+
+// Every kind of command, for a machine with the table "t" and a free name "new".
+table Waiter    | arguments: Str {
+  create        | "create new --slots 4"
+  update        | "update t c"
+  dry_update    | "update t c -n"
+  reconcile     | "reconcile t r"
+  dry_reconcile | "reconcile t r -n"
+  tidy          | "tidy t"
+  dry_tidy      | "tidy t -n"
+  show          | "show t"
+  find          | "find t 1"
+}
+
+test "any command says once that it's waiting, after five seconds, and then runs as usual"
+    with scenarios {
+  with_slots(laundry, () => {
+    write_file("c", "remove 1\nremove 9\n")
+    write_file("r", march)
+    arguments = each(Waiter.all).arguments
+    alone = run_command(arguments)
+    write_file("t", layout.encode(laundry))
+    remove_file("new")
+
+    time = each(4.8s, 5.2s, 2m)
+    said = if time < 5s { "" } else { waiting }
+    var command: HostProcess? = none
+
+    // This keeps create waiting as another create would, and then gives up.
+    io.save_with("new", _ => {
+      _lock = io.lock("t")
+      command = start_command(arguments)
+      wait(time)
+      expect command?.stderr() == said
+      fail io.error("new", :canceled)
+    }) catch io.Error { reason: :canceled, .. } {}
+
+    expect command.map(result_of) == CommandResult { ..alone, stderr: said + alone.stderr }
+  })
+}
