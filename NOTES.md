@@ -62,8 +62,8 @@ What's said of an update goes for a reconcile too.
 - A replacement that's cut short can leave both tags working, and a full table one tag past our
   limit. `tidy` keeps both, and the same list finishes the job.
 - After a kill, a tag's true hours are those that the door finds. A stranded tag counts as missing.
-- Stranded tags are named before any other warning, and the summary counts them as hidden copies.
-  A power cut can strand a tag that's being added. The second run then names it, and adds it.
+- Stranded tags are named before any other warning about tags, and the summary counts them as hidden
+  copies. A power cut can strand a tag that's being added. The second run then names and adds it.
 - The warnings that a NEW already worked come before the first write, so a run that's cut short has
   given them. Those about missing tags and tags that won't fit come once the update has finished.
 - If standard error is a full pipe, an update waits for its reader before it touches the table.
@@ -73,6 +73,8 @@ What's said of an update goes for a reconcile too.
 - `create` follows the umask. Anyone who can read the table can copy its tags, or hold its lock.
 - If the disk fails as `create` ends, it exits with 2, but may leave the new, empty table behind.
 - An update has the table to itself: other runs, even `show` and `find`, wait for it.
+- The line about waiting is also printed by a `create` that waits for another of the same name, and
+  by a run that's refused once it has the table.
 - An update first writes one flag in each sector again, unchanged, even if it has nothing else to
   do. That saves what an earlier run failed to sync. Those writes aren't listed or counted.
 - A table only counts as deleted or replaced once its file has no name at all. One that was renamed,

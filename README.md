@@ -52,7 +52,10 @@ standard error can't be written, the update still goes on.
 | 101 | `show`, `find` or a dry run couldn't print, or the program found a bug in itself |
 
 Runs take turns with the table. **Waiting runs, updates too, get it in no set order**, so if one has
-to follow another, don't start it until the other has ended.
+to follow another, don't start it until the other has ended. After five seconds, any command says
+this once on standard error, and then waits as long as it takes:
+
+    doortable: waiting for another run to finish with the table
 
 If someone has already replaced the file, restart the door once, since it still has the old one. If
 the file loses its last name before an update has made all its writes, the exit code is 3, and the
@@ -253,7 +256,7 @@ then whichever of a round's writes have landed, and whatever a half-written reco
 - That an update goes on, and keeps its exit code, when its output is lost.
 - That a run notices when its table is deleted or replaced partway, and says to restart the door.
 - That the largest table works, and that a larger size or file gives exit code 2 and the limit.
-- That the locks keep two runs apart.
+- That the locks keep two runs apart, and what a run says while it waits.
 - What the system does with the writes, syncs and pauses. A simulated disk has a power cut or an
   error at each write and sync, and a separate door searches while the built program runs and is
   killed.

@@ -8,6 +8,16 @@ import ./on_disk
 import ./plan { Plan }
 import ./rounds { Round, Write }
 
+// Calls `attempt` with how long it may wait for other runs, and again if it has to wait longer.
+fn take_turn(attempt: fn(Duration) fails io.Error) {
+  attempt(5s) catch io.Error { reason: :busy, .. } {
+    Log.line("doortable: waiting for another run to finish with the table")
+
+    // This is over 30 years. Given `forever` itself, the library would print advice of its own.
+    attempt(forever - 1s)
+  }
+}
+
 // Fails if the file exists, since the door would never see a file that took its place.
 pub fn create(path: Path, size: Size) {
   require 1 <= size <= door.max_slots
@@ -18,7 +28,8 @@ pub fn create(path: Path, size: Size) {
 
   claim if succeeds { io.save_new returned _ }
 
-  io.save_new(path, layout.encode(List.filled(size, door.blank)))
+  empty = layout.encode(List.filled(size, door.blank))
+  take_turn(wait => io.save_new(path, empty, wait))
 }
 
 // Whether the one read of the file at `path` gave bytes that spell these slots.
@@ -47,7 +58,7 @@ pub fn read(path: Path) -> Slots {
   claim if succeeds { was_read(path, result) }
 
   file = io.open(path)
-  file.lock(shared: true)
+  take_turn(wait => file.lock(wait, shared: true))
   read_slots(file)
 }
 
@@ -65,7 +76,7 @@ pub fn open_to_edit(path: Path) -> Editor {
   }
 
   file = io.open_to_write(path, create: false)
-  file.lock()
+  take_turn(wait => file.lock(wait))
   slots = read_slots(file)
   Editor { file, slots }
 }

@@ -6,6 +6,7 @@ These cases need real pipes, locks or /proc, which the simulated machine doesn't
 import contextlib
 import fcntl
 import os
+import select
 import subprocess
 import time
 from pathlib import Path
@@ -104,6 +105,19 @@ def the_table_is_replaced_during_an_update():
     )
 
 
+def a_long_wait_is_mentioned_once():
+    reset()
+    with locked_table():
+        began = time.monotonic()
+        run = start("$PROGRAM show door.tab")
+        assert select.select([run.stderr], [], [], 60)[0], "it said nothing while it waited"
+        assert time.monotonic() - began >= 5
+        time.sleep(11)  # The library has advice of its own after ten seconds.
+    waiting = "doortable: waiting for another run to finish with the table\n"
+    assert finish(run) == (0, "00000001 07:00-22:00\n", waiting)
+
+
 a_pipe_takes_the_registers_name()
 streams_are_not_read_again()
 the_table_is_replaced_during_an_update()
+a_long_wait_is_mentioned_once()
