@@ -117,7 +117,26 @@ def a_long_wait_is_mentioned_once():
     assert finish(run) == (0, "00000001 07:00-22:00\n", waiting)
 
 
+def the_doors_old_copy_is_only_read():
+    before = reset()
+    with TABLE.open("rb") as door:
+        replace_table()
+        copy = f"/proc/{os.getpid()}/fd/{door.fileno()}"
+        nameless = (
+            "doortable: that table has been deleted or replaced; "
+            "restart the door, then update the file that it opens\n"
+        )
+        for command in [f"update {copy} -", f"reconcile {copy} register", f"tidy {copy}"]:
+            for option in ["", "--dry-run"]:
+                result = finish(start(f"echo 'remove 1' | $PROGRAM {command} {option}"))
+                assert result == (2, "", nameless), f"{command} {option}: {result}"
+        assert door.read() == before
+        assert finish(start(f"$PROGRAM show {copy}")) == (0, "00000001 07:00-22:00\n", "")
+        assert finish(start(f"$PROGRAM find {copy} 1")) == (0, "07:00-22:00\n", "")
+
+
 a_pipe_takes_the_registers_name()
 streams_are_not_read_again()
 the_table_is_replaced_during_an_update()
 a_long_wait_is_mentioned_once()
+the_doors_old_copy_is_only_read()
