@@ -1,5 +1,6 @@
 // The command line, the messages and the exit codes.
 import cli
+import file_details
 import io
 import ./changes { ChangeList }
 import ./door { Tag }
@@ -54,6 +55,13 @@ spec fn was_read_under_lock(path: Path, bytes: [u8]) -> Bool {
     any io.Reader.read_all(reader, _) returned again {
       reader.name == path.display() and again == bytes
     }
+  }
+}
+
+// Nothing is planned for a file that had no name once it was locked, since no run could finish.
+claim before update.prepare_request(_, _) {
+  io.File.lock returned _ and after io.File.lock(_, _, _) returned _ {
+    any file_details.metadata_of(_) returned metadata { metadata.links != 0 }
   }
 }
 

@@ -1135,7 +1135,7 @@ test "an update whose table is replaced says to restart the door" with scenarios
 // What can happen to the name "t" during a run.
 type Mishap = deleted | replaced
 
-// These calls take no time, so a run can't go on partway through them.
+// Unlike io's calls, these take no time for a run to go on in. They empty the file that's open.
 fn Mishap.happen(self) {
   bytes = layout.encode(slots_on_disk())
   remove_file("t")
@@ -1255,5 +1255,35 @@ test "any command says once that it's waiting, after five seconds, and then runs
     }) catch io.Error { reason: :canceled, .. } {}
 
     expect command.map(result_of) == CommandResult { ..alone, stderr: said + alone.stderr }
+  })
+}
+
+test "a table that loses its name while a run waits is still read, but never updated" (seed: Int)
+    with scenarios {
+  var rng = random.new(seed)
+  slots = random_table(edit rng)
+  waiter = each(Waiter.all.filter(waiter => waiter is not :create))
+  with_slots(slots, () => {
+    before = shown_listing()
+    _ = write_random_lines(edit rng, before)
+    _ = write_random_register(edit rng, before)
+    expected = if waiter is :show | :find {
+      run_command(waiter.arguments)
+    } else {
+      refusal(
+        "that table has been deleted or replaced; restart the door, then update the file that it opens"
+      )
+    }
+
+    doors_file = io.open_to_write("t")
+    doors_file.lock()
+    command = start_command(waiter.arguments)
+    wait(100ms)
+    if each(true, false) { io.remove("t") } else { io.save("t", layout.encode(slots)) }
+    named = read_file_bytes("t")
+    doors_file.unlock()
+
+    expect result_of(command) == expected
+    expect doors_file.read_all() == layout.encode(slots) and read_file_bytes("t") == named
   })
 }
