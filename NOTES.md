@@ -79,6 +79,7 @@ What's said of an update goes for a reconcile too.
   do. That saves what an earlier run failed to sync. Those writes aren't listed or counted.
 - A table only counts as deleted or replaced once its file has no name at all. One that was renamed,
   or has another hard link, is updated as usual. One that goes after the last sync isn't noticed.
+- A file with no name is refused as such even if it's damaged, or the list conflicts with it.
 - If the disk fails and the table has lost its name too, the advice is to restart the door.
 - An update that can't print its summary warns of that, and keeps its exit code of 0 or 1.
 - A moved tag gets zeros in its slot's three unused bytes, which mean nothing to the door.

@@ -63,6 +63,12 @@ last line is:
 
     doortable: the table was deleted or replaced during this update; restart the door, then run this again
 
+If the file has no name left when the run gets the table, `update`, `reconcile` and `tidy` are
+refused, and so are their dry runs. That includes the door's old copy, `/proc/PID/fd/N`, which `show`
+and `find` still read.
+
+    doortable: that table has been deleted or replaced; restart the door, then update the file that it opens
+
 ## Replacing a lost tag
 In a list of changes, this line hands a lost tag's hours to a new one:
 
@@ -225,6 +231,8 @@ then whichever of a round's writes have landed, and whatever a half-written reco
 - An update locks and reads the file, and writes one flag in each sector again, unchanged. Then it
   makes exactly the plan's writes, round by round. Each round is synced and then followed by the
   whole pause, and nothing follows a failure.
+- An update or a dry run only plans its writes once it has locked the table, and then been told that
+  an open file still has a name. That it asks about the table's own file is only tested.
 - No other code in `doortable` edits, replaces or resizes a table. Nothing stops another program
   from doing so.
 
@@ -255,6 +263,7 @@ then whichever of a round's writes have landed, and whatever a half-written reco
 - That a register that's saved again with the same bytes is accepted, and so is one from a pipe.
 - That an update goes on, and keeps its exit code, when its output is lost.
 - That a run notices when its table is deleted or replaced partway, and says to restart the door.
+  That `show` and `find` read a file that has no name.
 - That the largest table works, and that a larger size or file gives exit code 2 and the limit.
 - That the locks keep two runs apart, and what a run says while it waits.
 - What the system does with the writes, syncs and pauses. A simulated disk has a power cut or an
@@ -263,7 +272,7 @@ then whichever of a round's writes have landed, and whatever a half-written reco
 
 ## What's assumed
 - The door has this very file open, and not one that it replaced. The program can't tell, so an
-  update of the wrong file exits with 0.
+  update of the new file exits with 0.
 - The door reads the file afresh for each search, and a search takes less than the pause. On this
   door it takes less than 50 ms, which is the default.
 - No other program writes or replaces the table during an update, which could then lose tags and

@@ -353,6 +353,10 @@ fn main() -> u8 {
       )
       register_file.Outdated(_) =>
         stop(:refused, "the register has changed since this run read it; run it again")
+      table_file.Nameless(_) => stop(
+        :refused,
+        "that table has been deleted or replaced; restart the door, then update the file that it opens",
+      )
       table_file.CutShort(:failed(cause)) =>
         stop(:cut_short, "{cause}; the table still works, so run this again to finish")
       table_file.CutShort(:lost_name) => stop(

@@ -51,14 +51,18 @@ fn read_slots(file: io.File) -> Slots {
   layout.decode(file.read_all(layout.max_file_bytes))
 }
 
+// The file has no name, so no update of it could be synced.
+pub data Nameless {}
+
 // Waits for any update to end, so as not to mix slots from before and after it.
-pub fn read(path: Path) -> Slots {
+pub fn read(path: Path, needs_name: Bool = false) -> Slots {
   claim never uses files except [files.read, io.File.lock]
   claim before io.File.read_all(_, _) { io.File.lock returned _ }
   claim if succeeds { was_read(path, result) }
 
   file = io.open(path)
   take_turn(wait => file.lock(wait, shared: true))
+  if needs_name and is_nameless(file) { fail Nameless {} }
   read_slots(file)
 }
 
@@ -77,6 +81,7 @@ pub fn open_to_edit(path: Path) -> Editor {
 
   file = io.open_to_write(path, create: false)
   take_turn(wait => file.lock(wait))
+  if is_nameless(file) { fail Nameless {} }
   slots = read_slots(file)
   Editor { file, slots }
 }

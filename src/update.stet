@@ -212,7 +212,7 @@ pub fn preview(path: Path, request: Request) -> Outcome {
   claim if succeeds { report.has_named_stranded(result.plan.before) }
   claim if succeeds { report.has_named_working(result.plan) }
 
-  slots = table_file.read(path)
+  slots = table_file.read(path, needs_name: true)
   check_source(request)
   outcome = prepare_request(slots, request)
   report.name_stranded(outcome.plan.before)
