@@ -231,8 +231,7 @@ then whichever of a round's writes have landed, and whatever a half-written reco
 - An update locks and reads the file, and writes one flag in each sector again, unchanged. Then it
   makes exactly the plan's writes, round by round. Each round is synced and then followed by the
   whole pause, and nothing follows a failure.
-- An update or a dry run only plans its writes once it has locked the table, and then been told that
-  an open file still has a name. That it asks about the table's own file is only tested.
+- An update or a dry run only goes ahead if the table's file still had a name after it was locked.
 - No other code in `doortable` edits, replaces or resizes a table. Nothing stops another program
   from doing so.
 

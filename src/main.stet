@@ -60,8 +60,10 @@ spec fn was_read_under_lock(path: Path, bytes: [u8]) -> Bool {
 
 // Nothing is planned for a file that had no name once it was locked, since no run could finish.
 claim before update.prepare_request(_, _) {
-  io.File.lock returned _ and after io.File.lock(_, _, _) returned _ {
-    any file_details.metadata_of(_) returned metadata { metadata.links != 0 }
+  io.File.lock returned _ and after io.File.lock(locked, _, _) returned _ {
+    any file_details.metadata_of<io.File>(file) returned metadata {
+      file.name == locked.name and metadata.links != 0
+    }
   }
 }
 
