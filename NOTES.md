@@ -49,7 +49,7 @@ What's said of an update goes for a reconcile too.
   finds just those hours for that tag. Otherwise it's a bad line, which is found once the table has
   been read, after the register's other mistakes.
 - A register's last line needs its LF too, even if it's `end`, which is in lower case. If a register
-  has a bad line and no `end`, both are reported.
+  has a bad line and no `end`, both are reported, unless it stops mid-line. Then only that is.
 - A reconcile reads its whole register before it waits for the table, and compares the two after.
   A changed register is reported after a table that can't be used, and before any conflict with it.
 - A REGISTER of `/dev/stdin` or `/dev/fd/N` that leads to an ordinary file is checked, though only

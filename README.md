@@ -48,8 +48,10 @@ standard error can't be written, the update still goes on.
 | 0 | Done, and on the disk |
 | 1 | The tags named on standard error won't fit, and the rest is done. For `find`, no such tag |
 | 2 | Refused, with nothing changed |
-| 3 | The disk failed partway, and the table still works, or the file was deleted or replaced. A second run finishes the job, once you've done what the last line says |
+| 3 | Cut short by a failed disk, or by the file's deletion or replacement. Do as the last line says |
 | 101 | `show`, `find` or a dry run couldn't print, or the program found a bug in itself |
+
+After a failed disk the table still works, and a second run finishes the job.
 
 Runs take turns with the table. **Waiting runs, updates too, get it in no set order**, so if one has
 to follow another, don't start it until the other has ended. After five seconds, any command says
@@ -64,8 +66,8 @@ last line is:
     doortable: the table was deleted or replaced during this update; restart the door, then run this again
 
 If the file has no name left when the run gets the table, `update`, `reconcile` and `tidy` are
-refused, and so are their dry runs. That includes the door's old copy, `/proc/PID/fd/N`, which `show`
-and `find` still read.
+refused, and so are their dry runs. That includes the door's old copy, `/proc/PID/fd/N`, which
+`show` and `find` still read.
 
     doortable: that table has been deleted or replaced; restart the door, then update the file that it opens
 
@@ -209,8 +211,8 @@ then whichever of a round's writes have landed, and whatever a half-written reco
   hours. With 1, those that didn't fit are as they were, and the rest match.
 - A register is only accepted if it ends in LF and has an `end` line. Which lines count as `end` is
   only tested.
-- A register from an ordinary file is only acted on, even in a dry run, if its name gave the same
-  bytes again after the table was locked.
+- If REGISTER names an ordinary file, a reconcile or its dry run only goes ahead if that name gave
+  the same bytes again after the table was locked.
 - A reconcile that would remove more tags than `--max-removals`, which is 10 by default, writes
   nothing. They're counted in the table as it was read under the lock.
 - A register only conflicts with the table for that reason, or for hours that a list couldn't give
