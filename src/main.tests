@@ -8,9 +8,9 @@ import server/scenarios {
 import ./door { Hours, Record, Slot, Slots }
 import ./samples { drawn, tag }
 
-// Runs a test's commands on a machine where the file "t" is the table in the drawing.
-fn with_table(drawing: Str, scene: fn()) {
-  scenarios.run(main, autostart: false, files: [("t", layout.encode(drawn(drawing)))], scene)
+// Runs a test's commands on a machine where the file "t" has these slots.
+fn with_table(slots: Slots, scene: fn()) {
+  scenarios.run(main, autostart: false, files: [("t", layout.encode(slots))], scene)
 }
 
 fn refusal(message: Str) -> CommandResult {
@@ -18,7 +18,7 @@ fn refusal(message: Str) -> CommandResult {
 }
 
 test "create makes an empty table, and never replaces a file" with scenarios {
-  with_table("a0=7 . .", () => {
+  with_table(drawn("a0=7 . ."), () => {
     expect run_command("create new --slots 4") == CommandResult {}
     expect read_file_bytes("new") == layout.encode(drawn(". . . ."))
     expect run_command("create t --slots 4") == refusal(`"t": it already exists`)
@@ -28,7 +28,7 @@ test "create makes an empty table, and never replaces a file" with scenarios {
 }
 
 test "create refuses more slots than a table can have, and gives the limit" with scenarios {
-  with_table(". . .", () => {
+  with_table(drawn(". . ."), () => {
     expect run_command("create new --slots {each("4194305", "4294967295", "9".repeat(40))}")
       == refusal("--slots has to be an integer from 3 to 4194304 (see --help)")
     expect read_file_bytes("new") is none
@@ -36,7 +36,7 @@ test "create refuses more slots than a table can have, and gives the limit" with
 }
 
 test "show and find answer as the door does" with scenarios {
-  with_table("a0=7 a0=6 a1=8 . b0=9", () => {
+  with_table(drawn("a0=7 a0=6 a1=8 . b0=9"), () => {
     [first, second, hidden] =
       ["a0", "a1", "b0"].map(name => tag_text(tag(name, 5))) else panic("there are three")
     lines = ["{first} 07:00-22:00\n", "{second} 08:00-22:00\n"]
@@ -49,7 +49,7 @@ test "show and find answer as the door does" with scenarios {
 }
 
 test "a file that's missing or isn't a table is refused" with scenarios {
-  with_table(". . .", () => {
+  with_table(drawn(". . ."), () => {
     write_file("notes", "the dryer is broken again\n")
     expect run_command("show notes") == refusal("can't use that file: it isn't a door's table")
     expect run_command("show x") == refusal(`"x": no such file or folder`)
@@ -58,7 +58,7 @@ test "a file that's missing or isn't a table is refused" with scenarios {
 
 // A table of five slots that's full with tags 1, 2 and 3.
 fn with_three_tags(scene: fn()) {
-  with_table(". . . . .", () => {
+  with_table(drawn(". . . . ."), () => {
     write_file("three", "add 1 07:00-22:00\nadd 2 07:00-22:00\nadd 3 07:00-22:00\n")
     expect run_command("update t three").exit_code == 0
     scene()
@@ -106,7 +106,7 @@ test "a list that's cut off inside `remove 12` doesn't remove tag 1" with scenar
   var slots: Slots = List.filled(8, door.blank)
   slots[1] = active(0x1, 6, 22)
   slots[2] = active(0x12, 10, 18)
-  scenarios.run(main, autostart: false, files: [("t", layout.encode(slots))], () => {
+  with_table(slots, () => {
     cut_off = refusal("line 2: the list may be cut off, since its last line needs a line ending")
     write_file("c", "# lost\nremove 1")
     expect run_command("update t c") == cut_off
@@ -120,7 +120,7 @@ test "a stranded tag is named when it's dropped" with scenarios {
   var slots: Slots = List.filled(8, door.blank)
   slots[1] = active(0x1, 10, 18)
   slots[4] = active(0x0a1b_2c3d, 6, 22)
-  scenarios.run(main, autostart: false, files: [("t", layout.encode(slots))], () => {
+  with_table(slots, () => {
     stderr = "doortable: 0a1b2c3d 06:00-22:00 was stranded\n"
     writes = "round 1\n  slot 4: mark removed\nround 2\n  slot 4: mark empty\n"
     summary = """
@@ -136,7 +136,7 @@ test "a stranded tag is named when it's dropped" with scenarios {
 }
 
 test "a dry run lists the writes that tidy then makes" with scenarios {
-  with_table("x a0=7 a0=6 .", () => {
+  with_table(drawn("x a0=7 a0=6 ."), () => {
     summary = """
       0 added, 0 changed, 0 removed, 1 hidden copy cleaned up
       longest scan: 2 slots, was 4
@@ -208,7 +208,7 @@ table Pause | option: Str    | ms: Int {
 }
 
 test "the table rests for the whole pause before and after each round" with scenarios {
-  with_table("x a0=7 . .", () => {
+  with_table(drawn("x a0=7 . ."), () => {
     command = each("tidy t", "update t none", "reconcile t same")
     write_file("none", "")
     write_file("same", run_command("show t").stdout + "end\n")
@@ -329,7 +329,7 @@ test "just the stranded records are named, in order, and before any is touched" 
   slots = random_table(edit rng)
   list = random_list(edit rng, slots)
   named = stranded_lines(slots)
-  scenarios.run(main, autostart: false, files: [("t", layout.encode(slots))], () => {
+  with_table(slots, () => {
     write_file("c", list)
     write_file("conflict", list + "change 7 09:00-12:00\n")
     expect run_command("update t conflict{each("", " --dry-run")}")
@@ -460,17 +460,13 @@ fn table_of(size: Size, records: [Slot]) -> Slots {
   slots
 }
 
-fn with_slots(slots: Slots, scene: fn()) {
-  scenarios.run(main, autostart: false, files: [("t", layout.encode(slots))], scene)
-}
-
 const laundry = table_of(8, [active(0x0a1b_2c3d, 6, 22), active(0x1, 6, 22), active(0x12, 10, 18)])
 
 const march = "# Laundry, March\n0A1B2C3D 06:00-22:00  # flat 3\n\n5 10:00-18:00\r\n"
   + "0001 10:00-18:00\nend  # of the register\n\n# checked\n"
 
 test "reconcile makes the door match the register, and a dry run only says so" with scenarios {
-  with_slots(laundry, () => {
+  with_table(laundry, () => {
     write_file("r", march)
     stdout = """
       change 00000001 10:00-18:00  # was 06:00-22:00
@@ -499,7 +495,7 @@ test "reconcile makes the door match the register, and a dry run only says so" w
 }
 
 test "a register that's cut off or has a bad line changes nothing" with scenarios {
-  with_slots(laundry, () => {
+  with_table(laundry, () => {
     command = "reconcile t -{each("", " -n")}"
     no_end = "the register may be cut off, since it needs `end` as its last line"
     bad_line = "line 2: expected two different times, such as 07:00-22:00"
@@ -518,7 +514,7 @@ test "a register that's cut off or has a bad line changes nothing" with scenario
 const twelve_tags = table_of(32, List.filled_by(12, index => active(u64(0x20 + index), 6, 22)))
 
 test "more than ten removals are refused, unless --max-removals allows them" with scenarios {
-  with_slots(twelve_tags, () => {
+  with_table(twelve_tags, () => {
     write_file("r", "25 06:00-22:00\nend\n")
     expect run_command("reconcile t r{each("", " -n", " --max-removals 10")}")
       == refusal("this would remove 11 of the door's tags, and --max-removals is 10")
@@ -539,7 +535,7 @@ test "more than ten removals are refused, unless --max-removals allows them" wit
 }
 
 test "--max-removals is any number from 0 up, and only reconcile has it" with scenarios {
-  with_slots(laundry, () => {
+  with_table(laundry, () => {
     expect run_command(
       "reconcile t - --max-removals={each("-1", "1.5", "all", "")}",
       input: "end\n",
@@ -553,7 +549,7 @@ test "--max-removals is any number from 0 up, and only reconcile has it" with sc
 
 test "a register's stranded tag is added again, and its last addition doesn't fit" with scenarios {
   slots: Slots = [door.blank, active(4, 6, 22), active(9, 6, 22), door.blank, active(1, 6, 22)]
-  with_slots(slots, () => {
+  with_table(slots, () => {
     write_file("r", "6e 10:00-18:00\n9 10:00-18:00\n2 06:00-22:00\n1 06:00-22:00\nend\n")
     stdout = """
       add 00000009 10:00-18:00
@@ -577,7 +573,7 @@ test "a register's stranded tag is added again, and its last addition doesn't fi
 }
 
 test "the lines are in order of number, even if that's not the order of their text" with scenarios {
-  with_table(". . . . .", () => {
+  with_table(drawn(". . . . ."), () => {
     input = "ffffffffffffffff 07:00-22:00\n100000000 22:00-06:00\nf0000000 00:00-24:00\nend\n"
     expect run_command("reconcile t -", input).stdout.lines()[..3] == [
       "add f0000000 00:00-24:00",
@@ -590,7 +586,7 @@ test "the lines are in order of number, even if that's not the order of their te
 test "what show prints is a register, whatever hours the table has" (tag: Tag, hours: Hours)
     with scenarios {
   slots = table_of(4, [Slot { flag: :active, record: Record { tag, hours } }])
-  with_slots(slots, () => {
+  with_table(slots, () => {
     result = run_command("reconcile t -", input: run_command("show t").stdout + "end\n")
     expect result.exit_code == 0 and result.stdout.starts_with("0 added, 0 changed, 0 removed")
     expect slots_on_disk() == slots
@@ -599,7 +595,7 @@ test "what show prints is a register, whatever hours the table has" (tag: Tag, h
 
 test "a register can keep hours that a list couldn't give, but never gives them" with scenarios {
   slots = table_of(8, [active(1, 0, 0), active(2, 6, 22)])
-  with_slots(slots, () => {
+  with_table(slots, () => {
     line = each("1 07:00-07:00", "2 00:00-00:00", "3 00:00-00:00", "2 06:00-25:00")
     expect run_command("reconcile t - --max-removals 0", input: "\n{line}\nend\n")
       == refusal("line 2: expected two different times, such as 07:00-22:00")
@@ -702,7 +698,7 @@ test "a reconcile agrees with a plain list, and with an update of the same chang
     with scenarios {
   var rng = random.new(seed)
   slots = random_table(edit rng)
-  with_slots(slots, () => {
+  with_table(slots, () => {
     before = shown_listing()
     listed = write_random_register(edit rng, before)
     model = reconciled(before, listed, slots.size - 2)
@@ -736,7 +732,7 @@ test "a reconcile that's cut short has printed its lines, and a second run finis
 ) with scenarios {
   var rng = random.new(seed)
   slots = random_table(edit rng)
-  with_slots(slots, () => {
+  with_table(slots, () => {
     before = shown_listing()
     model = reconciled(before, write_random_register(edit rng, before), slots.size - 2)
     arguments = "reconcile t r --max-removals {model.removals} --pause 2ms"
@@ -758,7 +754,7 @@ test "a reconcile that's cut short has printed its lines, and a second run finis
 }
 
 test "a table of one or two slots is read, and its tags can be removed" with scenarios {
-  with_slots(table_of(each(1, 2), [active(1, 6, 22)]), () => {
+  with_table(table_of(each(1, 2), [active(1, 6, 22)]), () => {
     expect run_command("show t") == CommandResult { stdout: "00000001 06:00-22:00\n" }
     result = run_command("reconcile t -", input: "2 06:00-22:00\nend\n")
     expect result.exit_code == 1 and result.stderr == "doortable: 00000002 won't fit\n"
@@ -768,7 +764,7 @@ test "a table of one or two slots is read, and its tags can be removed" with sce
 
 test "a replacement hands over the lost tag's hours, and is passed over the next time"
     with scenarios {
-  with_slots(laundry, () => {
+  with_table(laundry, () => {
     write_file("c", "replace 0012 4  # flat 3 lost theirs\n")
     summary = """
       1 added, 0 changed, 1 removed, 0 hidden copies cleaned up
@@ -802,7 +798,7 @@ test "a replacement hands over the lost tag's hours, and is passed over the next
 
 test "a replacement that can't be made refuses the whole list" with scenarios {
   slots = table_of(8, [active(0x0a1b_2c3d, 6, 22), active(1, 6, 22), active(4, 10, 18)])
-  with_slots(slots, () => {
+  with_table(slots, () => {
     command = "update t -{each("", " --dry-run")}"
     expect run_command(command, input: "remove 1\nreplace 4D 5\n")
       == refusal("can't replace 0000004d: neither it nor the new tag is in the table")
@@ -822,7 +818,7 @@ test "a replacement that can't be made refuses the whole list" with scenarios {
 }
 
 test "a replacement works in a full table, ahead of an earlier addition" with scenarios {
-  with_slots(table_of(5, [active(4, 6, 22), active(8, 6, 22), active(6, 10, 18)]), () => {
+  with_table(table_of(5, [active(4, 6, 22), active(8, 6, 22), active(6, 10, 18)]), () => {
     stdout = """
       1 added, 0 changed, 1 removed, 0 hidden copies cleaned up
       longest scan: 4 slots, was 3
@@ -838,7 +834,7 @@ test "a replacement works in a full table, ahead of an earlier addition" with sc
 
 test "an overfilled table keeps the lost tag, and says that it still works" with scenarios {
   slots = table_of(each(2, 3), [active(1, 6, 22), active(2, 6, 22)])
-  with_slots(slots, () => {
+  with_table(slots, () => {
     result = run_command("update t -{each("", " --dry-run")}", input: "replace 1 3\n")
     expect result.exit_code == 1 and result.stdout.starts_with("0 added, 0 changed, 0 removed")
     expect result.stderr
@@ -850,7 +846,7 @@ test "an overfilled table keeps the lost tag, and says that it still works" with
 test "a replacement gets just the hours that were stored, even if a list couldn't give them" (
   hours: Hours,
 ) with scenarios {
-  with_slots(
+  with_table(
     table_of(3, [Slot { flag: :active, record: Record { tag: Tag { number: 1 }, hours } }]),
     () => {
       expect run_command("update t -", input: "replace 1 2\n").exit_code == 0
@@ -967,7 +963,7 @@ test "a list with replacements agrees with a plain list, and so does its dry run
     with scenarios {
   var rng = random.new(seed)
   slots = table_for_replacements(edit rng)
-  with_slots(slots, () => {
+  with_table(slots, () => {
     before = shown_listing()
     model = updated(before, write_random_lines(edit rng, before), slots.size - 2)
     dry = run_command("update t c --dry-run")
@@ -997,7 +993,7 @@ test "a replacement that's cut short leaves one of its tags, and a second run fi
 ) with scenarios {
   var rng = random.new(seed)
   slots = table_for_replacements(edit rng)
-  with_slots(slots, () => {
+  with_table(slots, () => {
     before = shown_listing()
     lines = write_random_lines(edit rng, before)
     model = updated(before, lines, slots.size - 2)
@@ -1096,7 +1092,7 @@ test "a reconcile that waited goes on just if its register's name holds the same
 ) with scenarios {
   var rng = random.new(seed)
   slots = random_table(edit rng)
-  with_slots(slots, () => {
+  with_table(slots, () => {
     _ = write_random_register(edit rng, shown_listing())
     first = io.read("r")
     options = "--max-removals {rng.below(4)}{if is_dry_run { " -n" } else { "" }}"
@@ -1144,7 +1140,7 @@ fn Mishap.happen(self) {
 
 test "whenever an update is cut short, it says to restart the door just if its file has no name"
     with scenarios {
-  with_slots(laundry, () => {
+  with_table(laundry, () => {
     write_file("c", "replace 12 4\n")
     write_file("r", "1 06:00-22:00\n4 10:00-18:00\n0a1b2c3d 06:00-22:00\nend\n")
     write_file("finished", layout.encode(laundry))
@@ -1177,7 +1173,7 @@ fn already_worked(tag: Str) -> Text {
 
 test "a mistyped replacement is made, with a warning that its new tag already worked"
     with scenarios {
-  with_slots(table_of(16, [active(1, 6, 22), active(2, 6, 22), active(3, 10, 18)]), () => {
+  with_table(table_of(16, [active(1, 6, 22), active(2, 6, 22), active(3, 10, 18)]), () => {
     scan = "longest scan: 2 slots, was 2\n"
     expect run_command("update t -", input: "replace 9 1\n") == CommandResult {
       stdout: "0 added, 0 changed, 0 removed, 0 hidden copies cleaned up\n{scan}0 writes in 0 rounds\n",
@@ -1193,15 +1189,22 @@ test "a mistyped replacement is made, with a warning that its new tag already wo
     expect run_command("update t -", input: "replace 1 2\n")
       == CommandResult { stdout: summary, stderr }
     expect run_command("show t").stdout == "00000002 06:00-22:00\n00000003 10:00-18:00\n"
+  })
+}
 
+test "a register from a file adds a tag, and one from standard input removes another"
+    with scenarios {
+  with_table(table_of(16, [active(2, 6, 22), active(3, 10, 18)]), () => {
+    rest = "0 hidden copies cleaned up\nlongest scan: 2 slots, was 2\n2 writes in 2 rounds\n"
     write_file("r", "2 06:00-22:00\n3 10:00-18:00\n4 10:00-18:00\nend\n")
-    expect run_command("reconcile t r") == CommandResult {
-      stdout: "add 00000004 10:00-18:00\n"
-        + "1 added, 0 changed, 0 removed, 0 hidden copies cleaned up\n{scan}2 writes in 2 rounds\n",
-    }
+    expect run_command("reconcile t r")
+      == CommandResult { stdout: "add 00000004 10:00-18:00\n1 added, 0 changed, 0 removed, {rest}" }
 
     expect run_command("reconcile t -", input: "2 06:00-22:00\n4 10:00-18:00\nend\n")
-      == CommandResult { stdout: "remove 00000003  # was 10:00-18:00\n" + summary }
+      == CommandResult {
+        stdout: "remove 00000003  # was 10:00-18:00\n0 added, 0 changed, 1 removed, {rest}",
+      }
+
     expect run_command("show t").stdout == "00000002 06:00-22:00\n00000004 10:00-18:00\n"
   })
 }
@@ -1209,7 +1212,7 @@ test "a mistyped replacement is made, with a warning that its new tag already wo
 const waiting = "doortable: waiting for another run to finish with the table\n"
 
 test "show waits behind a slow run, and doesn't advise ending it" with scenarios {
-  with_slots(laundry, () => {
+  with_table(laundry, () => {
     hold_table(15s)
     expect result_of(start_command("show t")) == CommandResult {
       stdout: "00000001 06:00-22:00\n00000012 10:00-18:00\n0a1b2c3d 06:00-22:00\n",
@@ -1233,7 +1236,7 @@ table Waiter    | arguments: Str {
 
 test "any command says once that it's waiting, after five seconds, and then runs as usual"
     with scenarios {
-  with_slots(laundry, () => {
+  with_table(laundry, () => {
     write_file("c", "remove 1\nremove 9\n")
     write_file("r", march)
     arguments = each(Waiter.all).arguments
@@ -1263,7 +1266,7 @@ test "a table that loses its name while a run waits is still read, but never upd
   var rng = random.new(seed)
   slots = random_table(edit rng)
   waiter = each(Waiter.all.filter(waiter => waiter is not :create))
-  with_slots(slots, () => {
+  with_table(slots, () => {
     before = shown_listing()
     _ = write_random_lines(edit rng, before)
     _ = write_random_register(edit rng, before)
