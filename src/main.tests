@@ -351,6 +351,39 @@ test "just the stranded records are named, in order, and before any is touched" 
   })
 }
 
+// A table's contents: the hours of each tag from 1 to 6, as they're printed.
+type Listing = Map<Int, Text>
+
+fn printed(number: Int) -> Text { number.zero_pad(8) }
+
+fn wasnt_there(number: Int) -> Text { "doortable: {printed(number)} wasn't in the table\n" }
+
+fn wont_fit(number: Int) -> Text { "doortable: {printed(number)} won't fit\n" }
+
+fn already_worked(number: Int) -> Text {
+  "doortable: {printed(number)} already worked, and still does; check that it's the new tag\n"
+}
+
+// What `show` prints, which has to be one line for each tag, in order.
+fn shown_listing() -> Listing {
+  shown = run_command("show t")
+  listing = Map.of(shown.stdout.lines(), line => (Int(line[7] - '0'), "{line[9..]}"))
+  lines = listing.keys().sorted().map(number => "{printed(number)} {listing[number]}\n")
+  expect shown == CommandResult { stdout: lines.join("") }
+  listing
+}
+
+fn expect_old_or_new(seen: Listing, before: Listing, after: Listing) {
+  for number in 1..=6 {
+    expect seen.get(number) == before.get(number) or seen.get(number) == after.get(number)
+  }
+}
+
+// The line of a list that gives a tag these hours.
+fn line_to_set(before: Listing, number: Int, hours: Str) -> Text {
+  "{if before.has(number) { "change" } else { "add" }} {number} {hours}\n"
+}
+
 // The model below is a plain list of tags and hours. It's written from README.md and NOTES.md.
 type Number = Int where 1 <= it <= 6
 type Hour = Int where 6 <= it <= 8
@@ -363,87 +396,74 @@ type Steps = List<Step> where it.size <= 5
 
 const model_capacity = 3
 
-type Model { hours: Map<Int, Int> = Map() }
-data Expected { changes: Text = "", missing: Text = "", no_room: Text = "", summary: Text = "" }
+data Stepped {
+  after: Listing,
+  changes: Text = "",
+  missing: Text = "",
+  no_room: Text = "",
+  summary: Text = "",
+}
 
-fn Model.update(edit self, step: Step) -> Expected {
+fn stepped(before: Listing, step: Step) -> Stepped {
   numbers = List.filled_by(6, index => (step.first + index - 1) % 6 + 1)
-  var expected = Expected {}, added = 0, changed = 0, removed = 0
+  var model = Stepped { after: before }, added = 0, changed = 0, removed = 0
   for number in numbers.filter(number => step.wishes[number - 1] is :remove) {
-    if @hours.swap_remove(number) is none {
-      expected.missing.add("doortable: 0000000{number} wasn't in the table\n")
+    if model.after.swap_remove(number) is none {
+      model.missing.add(wasnt_there(number))
     } else {
       removed += 1
     }
   }
 
   for number in numbers {
-    if step.wishes[number - 1] is :remove { expected.changes.add("remove {number}\n") }
+    if step.wishes[number - 1] is :remove { model.changes.add("remove {number}\n") }
     :set(hour) = step.wishes[number - 1] else continue
-    verb = if @hours.has(number) { "change" } else { "add" }
-    expected.changes.add("{verb} {number} 0{hour}:00-22:00\n")
-    if not @hours.has(number) and @hours.size == model_capacity {
-      expected.no_room.add("doortable: 0000000{number} won't fit\n")
+    hours = "0{hour}:00-22:00"
+    model.changes.add(line_to_set(before, number, hours))
+    if not before.has(number) and model.after.size == model_capacity {
+      model.no_room.add(wont_fit(number))
       continue
     }
 
-    if not @hours.has(number) { added += 1 } else if @hours[number] != hour { changed += 1 }
-    @hours[number] = hour
+    if not before.has(number) { added += 1 } else if before[number] != hours { changed += 1 }
+    model.after[number] = hours
   }
 
-  expected.summary = "{added} added, {changed} changed, {removed} removed, 0 hidden copies"
-  expected
-}
-
-fn Model.line(self, number: Int) -> Text {
-  hour = @hours.get(number) else return ""
-  "0000000{number} 0{hour}:00-22:00\n"
-}
-
-fn expect_old_or_new(before: Model, after: Model) {
-  shown = run_command("show t")
-  expect shown.exit_code == 0
-  for number in 1..=6 {
-    line = shown.stdout.lines()
-      .filter(line => line.starts_with("0000000{number}"))
-      .map(line => "{line}\n")
-      .join("")
-    expect line == before.line(number) or line == after.line(number)
-  }
+  model.summary = "{added} added, {changed} changed, {removed} removed, 0 hidden copies"
+  model
 }
 
 test "updates agree with a plain list, even if they have to be run twice" (steps: Steps)
     with scenarios {
   scenarios.run(main, autostart: false, () => {
     expect run_command("create t --slots {model_capacity + 2}") == CommandResult {}
-    var model = Model {}
+    var before = Map<Int, Text>()
     for step in steps {
-      before = copy model
-      expected = model.update(step)
-      write_file("c", expected.changes)
+      model = stepped(before, step)
+      write_file("c", model.changes)
 
       if step.interruption is :killed(after_ms) | :power_cut(after_ms) {
         command = start_command("update t c --pause 10ms")
         wait(Duration.from_ms(after_ms))
         if step.interruption is :killed(_) { command.signal(:kill) } else { power_loss() }
-        expect_old_or_new(before, model)
+        expect_old_or_new(shown_listing(), before, model.after)
       }
 
       // A power cut can save an addition's flag, and lose one that its search has to pass.
       stranded = stranded_lines(slots_on_disk())
       result = run_command("update t c")
-      expect result.exit_code == if expected.no_room.is_empty() { 0 } else { 1 }
+      expect result.exit_code == if model.no_room.is_empty() { 0 } else { 1 }
       if step.interruption is :uninterrupted {
-        expect result.stderr == expected.missing + expected.no_room
-        expect result.stdout.starts_with(expected.summary)
+        expect result.stderr == model.missing + model.no_room
+        expect result.stdout.starts_with(model.summary)
       } else {
         // The first run may have removed tags, which this one then warns about.
         expect result.stderr.lines().filter(line => not line.ends_with("wasn't in the table"))
-          == stranded.lines() + expected.no_room.lines()
+          == stranded.lines() + model.no_room.lines()
       }
 
-      expect run_command("show t")
-        == CommandResult { stdout: List.filled_by(6, index => model.line(index + 1)).join("") }
+      expect shown_listing() == model.after
+      before = model.after
     }
   })
 }
@@ -629,14 +649,8 @@ test "a reconcile that's waiting for its register doesn't hold up show" with sce
   })
 }
 
-// This model of a reconcile is written from README.md. It has each tag's hours as they're printed.
-type Listing = Map<Int, Text>
+// This model of a reconcile is written from README.md.
 data Reconciled { after: Listing, removals: Int, lines: Text = "", no_room: Text = "" }
-
-fn shown_listing() -> Listing {
-  shown = run_command("show t").stdout
-  Map.of(shown.lines(), line => (Int(line[7] - '0'), "{line[9..]}"))
-}
 
 fn reconciled(before: Listing, listed: Listing, capacity: Int) -> Reconciled {
   var after = copy before
@@ -647,15 +661,15 @@ fn reconciled(before: Listing, listed: Listing, capacity: Int) -> Reconciled {
     if model.after.size + (if before.has(number) { 0 } else { 1 }) <= capacity {
       model.after[number] = hours
     } else {
-      model.no_room.add("doortable: 0000000{number} won't fit\n")
+      model.no_room.add(wont_fit(number))
     }
   }
 
   for number in 1..=6 {
     model.lines.add(match (before.get(number), model.after.get(number)) {
-      (none, some(now)) => "add 0000000{number} {now}\n"
-      (some(was), none) => "remove 0000000{number}  # was {was}\n"
-      (some(was), some(now)) if was != now => "change 0000000{number} {now}  # was {was}\n"
+      (none, some(now)) => "add {printed(number)} {now}\n"
+      (some(was), none) => "remove {printed(number)}  # was {was}\n"
+      (some(was), some(now)) if was != now => "change {printed(number)} {now}  # was {was}\n"
       else => ""
     })
   }
@@ -667,8 +681,7 @@ fn reconciled(before: Listing, listed: Listing, capacity: Int) -> Reconciled {
 fn changes_by_hand(before: Listing, listed: Listing) -> Text {
   var list = ""
   for number, hours in listed {
-    if before.get(number) == hours { continue }
-    list.add("{if before.has(number) { "change" } else { "add" }} {number} {hours}\n")
+    if before.get(number) != hours { list.add(line_to_set(before, number, hours)) }
   }
 
   for number, _ in before {
@@ -743,10 +756,7 @@ test "a reconcile that's cut short has printed its lines, and a second run finis
     }
 
     if is_killed { command.signal(:kill) } else { power_loss() }
-    seen = shown_listing()
-    for number in 1..=6 {
-      expect seen.get(number) == before.get(number) or seen.get(number) == model.after.get(number)
-    }
+    expect_old_or_new(shown_listing(), before, model.after)
 
     expect run_command(arguments).exit_code == if model.no_room.is_empty() { 0 } else { 1 }
     expect shown_listing() == model.after
@@ -789,7 +799,7 @@ test "a replacement hands over the lost tag's hours, and is passed over the next
 
     again = run_command("update t c")
     expect again.exit_code == 0
-    expect again.stderr == already_worked("00000004") + "doortable: 00000012 wasn't in the table\n"
+    expect again.stderr == already_worked(4) + "doortable: 00000012 wasn't in the table\n"
     expect again.stdout.ends_with("\n0 writes in 0 rounds\n")
     expect run_command("show t").stdout
       == "00000001 06:00-22:00\n00000004 10:00-18:00\n0a1b2c3d 06:00-22:00\n"
@@ -895,7 +905,7 @@ fn write_random_lines(edit rng: random.Rng, before: Listing) -> List<Line> {
     lines
       .map(line => match line {
         :replace(lost, new) => "replace {lost} {new}\n"
-        :set(number) => "{if before.has(number) { "change" } else { "add" }} {number} {set_hours}\n"
+        :set(number) => line_to_set(before, number, set_hours)
         :remove(number) => "remove {number}\n"
       })
       .join(""),
@@ -908,18 +918,18 @@ fn updated(before: Listing, lines: [Line], capacity: Int) -> Updated {
   for line in lines {
     if line is :replace(lost, new) {
       if not before.has(lost) and not before.has(new) {
-        model.refusal = "can't replace 0000000{lost}: neither it nor the new tag is in the table"
+        model.refusal = "can't replace {printed(lost)}: neither it nor the new tag is in the table"
       } else if before.has(lost) and before.has(new) and before[lost] != before[new] {
-        model.refusal = "can't add 0000000{new}: it's there already, with other hours"
+        model.refusal = "can't add {printed(new)}: it's there already, with other hours"
       }
 
       if model.refusal is not none { return Updated { after: before, refusal: model.refusal } }
       if not before.has(new) { continue }
-      model.doubts.add(already_worked("0000000{new}"))
+      model.doubts.add(already_worked(new))
     }
 
     if line is :replace(number, _) | :remove(number) and model.after.swap_remove(number) is none {
-      model.warnings.add("doortable: 0000000{number} wasn't in the table\n")
+      model.warnings.add(wasnt_there(number))
     }
   }
 
@@ -929,8 +939,8 @@ fn updated(before: Listing, lines: [Line], capacity: Int) -> Updated {
         model.after.swap_remove(lost)
         model.after[new] = before[lost]
       } else {
-        model.warnings.add("doortable: 0000000{new} won't fit\n")
-        model.warnings.add("doortable: 0000000{lost} still works, since it wasn't replaced\n")
+        model.warnings.add(wont_fit(new))
+        model.warnings.add("doortable: {printed(lost)} still works, since it wasn't replaced\n")
       }
     }
   }
@@ -940,7 +950,7 @@ fn updated(before: Listing, lines: [Line], capacity: Int) -> Updated {
     if model.after.size + (if before.has(number) { 0 } else { 1 }) <= capacity {
       model.after[number] = set_hours
     } else {
-      model.warnings.add("doortable: 0000000{number} won't fit\n")
+      model.warnings.add(wont_fit(number))
     }
   }
 
@@ -1003,10 +1013,7 @@ test "a replacement that's cut short leaves one of its tags, and a second run fi
     if is_killed { command.signal(:kill) } else { power_loss() }
 
     seen = shown_listing()
-    for number in 1..=6 {
-      expect seen.get(number) == before.get(number) or seen.get(number) == model.after.get(number)
-    }
-
+    expect_old_or_new(seen, before, model.after)
     for line in lines {
       if line is :replace(lost, new) and before.has(lost) {
         expect seen.get(lost) == before.get(lost) or seen.get(new) == before.get(lost)
@@ -1167,23 +1174,19 @@ test "whenever an update is cut short, it says to restart the door just if its f
   })
 }
 
-fn already_worked(tag: Str) -> Text {
-  "doortable: {tag} already worked, and still does; check that it's the new tag\n"
-}
-
 test "a mistyped replacement is made, with a warning that its new tag already worked"
     with scenarios {
   with_table(table_of(16, [active(1, 6, 22), active(2, 6, 22), active(3, 10, 18)]), () => {
     scan = "longest scan: 2 slots, was 2\n"
     expect run_command("update t -", input: "replace 9 1\n") == CommandResult {
       stdout: "0 added, 0 changed, 0 removed, 0 hidden copies cleaned up\n{scan}0 writes in 0 rounds\n",
-      stderr: already_worked("00000001") + "doortable: 00000009 wasn't in the table\n",
+      stderr: already_worked(1) + "doortable: 00000009 wasn't in the table\n",
     }
 
     writes = "round 1\n  slot 9: mark removed\nround 2\n  slot 9: mark empty\n"
     summary =
       "0 added, 0 changed, 1 removed, 0 hidden copies cleaned up\n{scan}2 writes in 2 rounds\n"
-    stderr = already_worked("00000002")
+    stderr = already_worked(2)
     expect run_command("update t - --dry-run", input: "replace 1 2\n")
       == CommandResult { stdout: writes + summary, stderr }
     expect run_command("update t -", input: "replace 1 2\n")
