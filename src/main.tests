@@ -7,14 +7,13 @@ import server/scenarios {
 }
 import ./door { Hours, Record, Slot, Slots }
 import ./samples { drawn, tag }
-
-// Runs a test's commands on a machine where the file "t" has these slots.
-fn with_table(slots: Slots, scene: fn()) {
-  scenarios.run(main, autostart: false, files: [("t", layout.encode(slots))], scene)
+import ./scenes/listing {
+  Listing, already_worked, expect_old_or_new, line_to_set, printed, shown_listing, stranded_lines,
+  wasnt_there, wont_fit,
 }
-
-fn refusal(message: Str) -> CommandResult {
-  CommandResult { exit_code: 2, stderr: "doortable: {message}\n" }
+import ./scenes/machine {
+  active, laundry, march, random_table, refusal, result_of, slots_on_disk, table_of, with_table,
+  with_three_tags,
 }
 
 test "create makes an empty table, and never replaces a file" with scenarios {
@@ -56,15 +55,6 @@ test "a file that's missing or isn't a table is refused" with scenarios {
   })
 }
 
-// A table of five slots that's full with tags 1, 2 and 3.
-fn with_three_tags(scene: fn()) {
-  with_table(drawn(". . . . ."), () => {
-    write_file("three", "add 1 07:00-22:00\nadd 2 07:00-22:00\nadd 3 07:00-22:00\n")
-    expect run_command("update t three").exit_code == 0
-    scene()
-  })
-}
-
 test "update makes the changes that fit, and reports the rest" with scenarios {
   with_three_tags(() => {
     write_file("c", "add 4 09:00-12:00\nadd 5 09:00-12:00\nchange 1 08:00-20:00\nremove 2\n")
@@ -95,11 +85,6 @@ test "a mistake anywhere in the changes stops all of them" with scenarios {
     expect run_command("update missing three") == refusal(`"missing": no such file or folder`)
     expect read_file_bytes("t") == before and read_file_bytes("missing") is none
   })
-}
-
-fn active(number: u64, from_hour: u16, until_hour: u16) -> Slot {
-  hours = Hours { from: from_hour * 60, until: until_hour * 60 }
-  Slot { flag: :active, record: Record { tag: Tag { number }, hours } }
 }
 
 test "a list that's cut off inside `remove 12` doesn't remove tag 1" with scenarios {
@@ -278,36 +263,6 @@ test "show and a dry run wait for an update that's under way" with scenarios {
   })
 }
 
-// The lines that name a table's stranded records. This has a search of its own, from README.md.
-fn stranded_lines(slots: Slots) -> Text {
-  var lines = ""
-  for slot in slots {
-    start = door.start(slot.record.tag, slots.size)
-    stop = (slots[start..] + slots[..start]).first_where(other => {
-      other.flag is :empty or (other.flag is :active and other.record.tag == slot.record.tag)
-    })
-
-    if slot.flag is :active and stop?.flag is not some(:active) {
-      shown = "{tag_text(slot.record.tag)} {hours_text(slot.record.hours)}"
-      lines.add("doortable: {shown} was stranded\n")
-    }
-  }
-
-  lines
-}
-
-fn slots_on_disk() -> Slots {
-  layout.decode(read_file_bytes("t") else panic("it's never removed"))
-}
-
-// A table with random flags and tags, which has stranded tags and spare copies.
-fn random_table(edit rng: random.Rng) -> Slots {
-  List.filled_by(3 + rng.below(8), _ => Slot {
-    ..active(u64(1 + rng.below(6)), u16(rng.below(9)), 22),
-    flag: [door.Flag.empty, :removed, :active, :active, :active][rng.below(5)],
-  })
-}
-
 // A list that doesn't conflict with the table.
 fn random_list(edit rng: random.Rng, slots: Slots) -> Text {
   var list = ""
@@ -349,39 +304,6 @@ test "just the stranded records are named, in order, and before any is touched" 
     expect command.stderr() == dry.stderr and command.exit_code() == dry.exit_code
     expect stranded_lines(slots_on_disk()).is_empty()
   })
-}
-
-// A table's contents: the hours of each tag from 1 to 6, as they're printed.
-type Listing = Map<Int, Text>
-
-fn printed(number: Int) -> Text { number.zero_pad(8) }
-
-fn wasnt_there(number: Int) -> Text { "doortable: {printed(number)} wasn't in the table\n" }
-
-fn wont_fit(number: Int) -> Text { "doortable: {printed(number)} won't fit\n" }
-
-fn already_worked(number: Int) -> Text {
-  "doortable: {printed(number)} already worked, and still does; check that it's the new tag\n"
-}
-
-// What `show` prints, which has to be one line for each tag, in order.
-fn shown_listing() -> Listing {
-  shown = run_command("show t")
-  listing = Map.of(shown.stdout.lines(), line => (Int(line[7] - '0'), "{line[9..]}"))
-  lines = listing.keys().sorted().map(number => "{printed(number)} {listing[number]}\n")
-  expect shown == CommandResult { stdout: lines.join("") }
-  listing
-}
-
-fn expect_old_or_new(seen: Listing, before: Listing, after: Listing) {
-  for number in 1..=6 {
-    expect seen.get(number) == before.get(number) or seen.get(number) == after.get(number)
-  }
-}
-
-// The line of a list that gives a tag these hours.
-fn line_to_set(before: Listing, number: Int, hours: Str) -> Text {
-  "{if before.has(number) { "change" } else { "add" }} {number} {hours}\n"
 }
 
 // The model below is a plain list of tags and hours. It's written from README.md and NOTES.md.
@@ -467,23 +389,6 @@ test "updates agree with a plain list, even if they have to be run twice" (steps
     }
   })
 }
-
-// A table of `size` slots, with each of these records in the first empty slot of its search.
-fn table_of(size: Size, records: [Slot]) -> Slots {
-  var slots: Slots = List.filled(size, door.blank)
-  for slot in records {
-    var at = door.start(slot.record.tag, size)
-    while slots[at].flag is :active { at = (at + 1) % size }
-    slots[at] = slot
-  }
-
-  slots
-}
-
-const laundry = table_of(8, [active(0x0a1b_2c3d, 6, 22), active(0x1, 6, 22), active(0x12, 10, 18)])
-
-const march = "# Laundry, March\n0A1B2C3D 06:00-22:00  # flat 3\n\n5 10:00-18:00\r\n"
-  + "0001 10:00-18:00\nend  # of the register\n\n# checked\n"
 
 test "reconcile makes the door match the register, and a dry run only says so" with scenarios {
   with_table(laundry, () => {
@@ -1031,11 +936,6 @@ const outdated = refusal("the register has changed since this run read it; run i
 fn hold_table(time: Duration) {
   _ = start_command("tidy t --pause {time}")
   wait(10ms)
-}
-
-fn result_of(command: HostProcess) -> CommandResult {
-  exit_code = command.wait_for_exit(1m) else panic("it never ended")
-  CommandResult { exit_code, stdout: command.stdout(), stderr: command.stderr() }
 }
 
 test "an older reconcile doesn't let a lost tag back in" with scenarios {
