@@ -2,19 +2,18 @@
 import file_details
 import random
 import server/scenarios {
-  CommandResult, HostProcess, check_all_or_nothing, check_concurrent, power_loss, read_file_bytes,
-  remove_file, run_command, set_disk_fault, start_command, wait, write_file,
+  CommandResult, HostProcess, check_all_or_nothing, check_concurrent, read_file_bytes, remove_file,
+  run_command, set_disk_fault, start_command, wait, write_file,
 }
 import ./door { Hours, Record, Slot, Slots }
 import ./samples { drawn, tag }
-import ./scenes/listing {
-  Listing, already_worked, expect_old_or_new, line_to_set, printed, shown_listing, stranded_lines,
-  wasnt_there, wont_fit,
-}
+import ./scenes/listing { already_worked, shown_listing, stranded_lines }
 import ./scenes/machine {
   active, laundry, march, random_table, refusal, result_of, slots_on_disk, table_of, with_table,
   with_three_tags,
 }
+import ./scenes/reconcile_model { write_random_register }
+import ./scenes/replace_model { write_random_lines }
 
 test "create makes an empty table, and never replaces a file" with scenarios {
   with_table(drawn("a0=7 . ."), () => {
@@ -306,90 +305,6 @@ test "just the stranded records are named, in order, and before any is touched" 
   })
 }
 
-// The model below is a plain list of tags and hours. It's written from README.md and NOTES.md.
-type Number = Int where 1 <= it <= 6
-type Hour = Int where 6 <= it <= 8
-type Wish = keep | remove | set(Hour)
-type Interruption = uninterrupted | killed(after_ms: u8) | power_cut(after_ms: u8)
-
-// A wish for each tag. The list of changes starts with the tag `first`.
-data Step { wishes: [Wish; 6], first: Number, interruption: Interruption }
-type Steps = List<Step> where it.size <= 5
-
-const model_capacity = 3
-
-data Stepped {
-  after: Listing,
-  changes: Text = "",
-  missing: Text = "",
-  no_room: Text = "",
-  summary: Text = "",
-}
-
-fn stepped(before: Listing, step: Step) -> Stepped {
-  numbers = List.filled_by(6, index => (step.first + index - 1) % 6 + 1)
-  var model = Stepped { after: before }, added = 0, changed = 0, removed = 0
-  for number in numbers.filter(number => step.wishes[number - 1] is :remove) {
-    if model.after.swap_remove(number) is none {
-      model.missing.add(wasnt_there(number))
-    } else {
-      removed += 1
-    }
-  }
-
-  for number in numbers {
-    if step.wishes[number - 1] is :remove { model.changes.add("remove {number}\n") }
-    :set(hour) = step.wishes[number - 1] else continue
-    hours = "0{hour}:00-22:00"
-    model.changes.add(line_to_set(before, number, hours))
-    if not before.has(number) and model.after.size == model_capacity {
-      model.no_room.add(wont_fit(number))
-      continue
-    }
-
-    if not before.has(number) { added += 1 } else if before[number] != hours { changed += 1 }
-    model.after[number] = hours
-  }
-
-  model.summary = "{added} added, {changed} changed, {removed} removed, 0 hidden copies"
-  model
-}
-
-test "updates agree with a plain list, even if they have to be run twice" (steps: Steps)
-    with scenarios {
-  scenarios.run(main, autostart: false, () => {
-    expect run_command("create t --slots {model_capacity + 2}") == CommandResult {}
-    var before = Map<Int, Text>()
-    for step in steps {
-      model = stepped(before, step)
-      write_file("c", model.changes)
-
-      if step.interruption is :killed(after_ms) | :power_cut(after_ms) {
-        command = start_command("update t c --pause 10ms")
-        wait(Duration.from_ms(after_ms))
-        if step.interruption is :killed(_) { command.signal(:kill) } else { power_loss() }
-        expect_old_or_new(shown_listing(), before, model.after)
-      }
-
-      // A power cut can save an addition's flag, and lose one that its search has to pass.
-      stranded = stranded_lines(slots_on_disk())
-      result = run_command("update t c")
-      expect result.exit_code == if model.no_room.is_empty() { 0 } else { 1 }
-      if step.interruption is :uninterrupted {
-        expect result.stderr == model.missing + model.no_room
-        expect result.stdout.starts_with(model.summary)
-      } else {
-        // The first run may have removed tags, which this one then warns about.
-        expect result.stderr.lines().filter(line => not line.ends_with("wasn't in the table"))
-          == stranded.lines() + model.no_room.lines()
-      }
-
-      expect shown_listing() == model.after
-      before = model.after
-    }
-  })
-}
-
 test "reconcile makes the door match the register, and a dry run only says so" with scenarios {
   with_table(laundry, () => {
     write_file("r", march)
@@ -554,120 +469,6 @@ test "a reconcile that's waiting for its register doesn't hold up show" with sce
   })
 }
 
-// This model of a reconcile is written from README.md.
-data Reconciled { after: Listing, removals: Int, lines: Text = "", no_room: Text = "" }
-
-fn reconciled(before: Listing, listed: Listing, capacity: Int) -> Reconciled {
-  var after = copy before
-  after.retain((number, _) => listed.has(number))
-  var model = Reconciled { after, removals: before.size - after.size }
-  for number, hours in listed {
-    if before.get(number) == hours { continue }
-    if model.after.size + (if before.has(number) { 0 } else { 1 }) <= capacity {
-      model.after[number] = hours
-    } else {
-      model.no_room.add(wont_fit(number))
-    }
-  }
-
-  for number in 1..=6 {
-    model.lines.add(match (before.get(number), model.after.get(number)) {
-      (none, some(now)) => "add {printed(number)} {now}\n"
-      (some(was), none) => "remove {printed(number)}  # was {was}\n"
-      (some(was), some(now)) if was != now => "change {printed(number)} {now}  # was {was}\n"
-      else => ""
-    })
-  }
-
-  model
-}
-
-// The list of changes that the caretaker would have worked out.
-fn changes_by_hand(before: Listing, listed: Listing) -> Text {
-  var list = ""
-  for number, hours in listed {
-    if before.get(number) != hours { list.add(line_to_set(before, number, hours)) }
-  }
-
-  for number, _ in before {
-    if not listed.has(number) { list.add("remove {number}\n") }
-  }
-
-  list
-}
-
-// Writes a random register to the file "r". Some of its tags keep the hours that they have.
-fn write_random_register(edit rng: random.Rng, before: Listing) -> Listing {
-  var numbers: List<Int> = [1, 2, 3, 4, 5, 6]
-  rng.shuffle(edit numbers)
-  listed = Map.of(numbers[..rng.below(7)], number => {
-    if before.get(number) is some(hours) and rng.below(2) == 0 {
-      (number, copy hours)
-    } else {
-      (number, "09:00-12:00")
-    }
-  })
-
-  write_file("r", listed.map((number, hours) => "{number} {hours}\n").join("") + "end\n")
-  listed
-}
-
-test "a reconcile agrees with a plain list, and with an update of the same changes" (seed: Int)
-    with scenarios {
-  var rng = random.new(seed)
-  slots = random_table(edit rng)
-  with_table(slots, () => {
-    before = shown_listing()
-    listed = write_random_register(edit rng, before)
-    model = reconciled(before, listed, slots.size - 2)
-    limit = rng.below(4)
-    dry = run_command("reconcile t r --max-removals {limit} --dry-run")
-    expect slots_on_disk() == slots
-    real = run_command("reconcile t r --max-removals {limit}")
-    expect dry == real
-    if model.removals > limit {
-      expect real == refusal(
-        "this would remove {model.removals} of the door's tags, and --max-removals is {limit}"
-      )
-      expect slots_on_disk() == slots
-      return
-    }
-
-    expect shown_listing() == model.after
-    expect real.exit_code == if model.no_room.is_empty() { 0 } else { 1 }
-    expect real.stderr == stranded_lines(slots) + model.no_room
-
-    write_file("same", layout.encode(slots))
-    by_hand = run_command("update same -", input: changes_by_hand(before, listed))
-    expect real.stdout == model.lines + by_hand.stdout
-    expect read_file_bytes("t") == read_file_bytes("same")
-  })
-}
-
-test "a reconcile that's cut short has printed its lines, and a second run finishes it" (
-  seed: Int,
-  is_killed: Bool,
-) with scenarios {
-  var rng = random.new(seed)
-  slots = random_table(edit rng)
-  with_table(slots, () => {
-    before = shown_listing()
-    model = reconciled(before, write_random_register(edit rng, before), slots.size - 2)
-    arguments = "reconcile t r --max-removals {model.removals} --pause 2ms"
-    command = start_command(arguments)
-    for _ in 0..rng.below(60) {
-      wait(1ms)
-      expect slots_on_disk() == slots or command.stdout().starts_with(model.lines)
-    }
-
-    if is_killed { command.signal(:kill) } else { power_loss() }
-    expect_old_or_new(shown_listing(), before, model.after)
-
-    expect run_command(arguments).exit_code == if model.no_room.is_empty() { 0 } else { 1 }
-    expect shown_listing() == model.after
-  })
-}
-
 test "a table of one or two slots is read, and its tags can be removed" with scenarios {
   with_table(table_of(each(1, 2), [active(1, 6, 22)]), () => {
     expect run_command("show t") == CommandResult { stdout: "00000001 06:00-22:00\n" }
@@ -777,156 +578,6 @@ test "a replacement takes the hours that an update which got in first leaves" wi
     wait(each(20ms, 120ms))
     expect run_command("update t -", input: "replace 1 4\n").exit_code == 0
     expect run_command("find t 4").stdout == "08:00-20:00\n"
-  })
-}
-
-// This model of a list with replacements is written from README.md and NOTES.md.
-type Line = replace(lost: Int, new: Int) | set(Int) | remove(Int)
-data Updated { after: Listing, refusal: Text? = none, doubts: Text = "", warnings: Text = "" }
-
-const set_hours = "09:00-12:00"
-
-// Writes a random list to the file "c", in which no tag appears twice.
-fn write_random_lines(edit rng: random.Rng, before: Listing) -> List<Line> {
-  var numbers: List<Int> = [1, 2, 3, 4, 5, 6], lines = List<Line>()
-  rng.shuffle(edit numbers)
-  while numbers.pop() is some(number) {
-    // A replacement of a missing tag is rarer, since it often refuses the list.
-    is_lost = rng.below(8) < if before.has(number) { 5 } else { 1 }
-    if is_lost and numbers.pop() is some(new) {
-      lines.push(:replace(number, new))
-      continue
-    }
-
-    match rng.below(3) {
-      0 => lines.push(:set(number))
-      1 => lines.push(:remove(number))
-      else => {}
-    }
-  }
-
-  write_file(
-    "c",
-    lines
-      .map(line => match line {
-        :replace(lost, new) => "replace {lost} {new}\n"
-        :set(number) => line_to_set(before, number, set_hours)
-        :remove(number) => "remove {number}\n"
-      })
-      .join(""),
-  )
-  lines
-}
-
-fn updated(before: Listing, lines: [Line], capacity: Int) -> Updated {
-  var model = Updated { after: before }
-  for line in lines {
-    if line is :replace(lost, new) {
-      if not before.has(lost) and not before.has(new) {
-        model.refusal = "can't replace {printed(lost)}: neither it nor the new tag is in the table"
-      } else if before.has(lost) and before.has(new) and before[lost] != before[new] {
-        model.refusal = "can't add {printed(new)}: it's there already, with other hours"
-      }
-
-      if model.refusal is not none { return Updated { after: before, refusal: model.refusal } }
-      if not before.has(new) { continue }
-      model.doubts.add(already_worked(new))
-    }
-
-    if line is :replace(number, _) | :remove(number) and model.after.swap_remove(number) is none {
-      model.warnings.add(wasnt_there(number))
-    }
-  }
-
-  for line in lines {
-    if line is :replace(lost, new) and not before.has(new) {
-      if model.after.size <= capacity {
-        model.after.swap_remove(lost)
-        model.after[new] = before[lost]
-      } else {
-        model.warnings.add(wont_fit(new))
-        model.warnings.add("doortable: {printed(lost)} still works, since it wasn't replaced\n")
-      }
-    }
-  }
-
-  for line in lines {
-    :set(number) = line else continue
-    if model.after.size + (if before.has(number) { 0 } else { 1 }) <= capacity {
-      model.after[number] = set_hours
-    } else {
-      model.warnings.add(wont_fit(number))
-    }
-  }
-
-  model
-}
-
-fn Updated.exit_code(self) -> u8 {
-  if @refusal is not none { 2 } else if @warnings.contains("won't fit") { 1 } else { 0 }
-}
-
-// A damaged table, or a sound one that's often full or overfilled. Some tags share their hours.
-fn table_for_replacements(edit rng: random.Rng) -> Slots {
-  if rng.below(3) == 0 { return random_table(edit rng) }
-  count = 1 + rng.below(4)
-  records = List.filled_by(count, index => active(u64(index + 1), u16(6 + rng.below(2)), 22))
-  table_of(count + rng.below(5), records)
-}
-
-test "a list with replacements agrees with a plain list, and so does its dry run" (seed: Int)
-    with scenarios {
-  var rng = random.new(seed)
-  slots = table_for_replacements(edit rng)
-  with_table(slots, () => {
-    before = shown_listing()
-    model = updated(before, write_random_lines(edit rng, before), slots.size - 2)
-    dry = run_command("update t c --dry-run")
-    expect slots_on_disk() == slots
-    real = run_command("update t c")
-    expect dry.exit_code == real.exit_code and dry.stderr == real.stderr
-    if model.refusal is some(message) {
-      expect real == refusal(message) and slots_on_disk() == slots
-      return
-    }
-
-    expect shown_listing() == model.after
-    expect real.exit_code == model.exit_code()
-    expect real.stderr == stranded_lines(slots) + model.doubts + model.warnings
-
-    added = model.after.count((number, _) => not before.has(number))
-    changed = model.after.count((number, hours) => before.has(number) and before[number] != hours)
-    removed = before.count((number, _) => not model.after.has(number))
-    expect real.stdout.starts_with("{added} added, {changed} changed, {removed} removed")
-    expect dry.stdout.ends_with(real.stdout)
-  })
-}
-
-test "a replacement that's cut short leaves one of its tags, and a second run finishes it" (
-  seed: Int,
-  is_killed: Bool,
-) with scenarios {
-  var rng = random.new(seed)
-  slots = table_for_replacements(edit rng)
-  with_table(slots, () => {
-    before = shown_listing()
-    lines = write_random_lines(edit rng, before)
-    model = updated(before, lines, slots.size - 2)
-    command = start_command("update t c --pause 2ms")
-    wait(Duration.from_ms(rng.below(40)))
-    expect slots_on_disk() == slots or command.stderr().contains(model.doubts)
-    if is_killed { command.signal(:kill) } else { power_loss() }
-
-    seen = shown_listing()
-    expect_old_or_new(seen, before, model.after)
-    for line in lines {
-      if line is :replace(lost, new) and before.has(lost) {
-        expect seen.get(lost) == before.get(lost) or seen.get(new) == before.get(lost)
-      }
-    }
-
-    expect run_command("update t c").exit_code == model.exit_code()
-    expect shown_listing() == model.after
   })
 }
 
