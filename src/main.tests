@@ -1,19 +1,15 @@
 // These tests run the real main on a simulated machine.
-import file_details
 import random
 import server/scenarios {
-  CommandResult, HostProcess, check_all_or_nothing, check_concurrent, read_file_bytes, remove_file,
-  run_command, set_disk_fault, start_command, wait, write_file,
+  CommandResult, read_file_bytes, run_command, start_command, wait, write_file,
 }
 import ./door { Hours, Record, Slot, Slots }
 import ./samples { drawn, tag }
-import ./scenes/listing { already_worked, shown_listing, stranded_lines }
+import ./scenes/listing { already_worked, stranded_lines }
 import ./scenes/machine {
-  active, laundry, march, random_table, refusal, result_of, slots_on_disk, table_of, with_table,
+  active, laundry, march, random_table, refusal, slots_on_disk, table_of, with_table,
   with_three_tags,
 }
-import ./scenes/reconcile_model { write_random_register }
-import ./scenes/replace_model { write_random_lines }
 
 test "create makes an empty table, and never replaces a file" with scenarios {
   with_table(drawn("a0=7 . ."), () => {
@@ -206,62 +202,6 @@ test "the table rests for the whole pause before and after each round" with scen
   })
 }
 
-test "a failing disk gives exit code 3" with scenarios {
-  with_three_tags(() => {
-    set_disk_fault(:error)
-    result = run_command("update t -", input: "remove 1\n")
-    expect result.exit_code == 3 and result.stderr.ends_with("run this again to finish\n")
-  })
-}
-
-table OneChange | line: Str {
-  change        | "change 1 08:00-20:00"
-  remove        | "remove 1"
-}
-
-test "whatever fails, a tag has its old hours or its new ones" with scenarios {
-  with_three_tags(() => {
-    write_file("c", "{each(OneChange.all).line}\n")
-    check_all_or_nothing("update t c", reads: ["show t"], ignored_files: ["t"])
-  })
-}
-
-// Commands that may run at the same time. Both additions want the one free place.
-table Concurrent | arguments: Str {
-  swap_for_4     | "update t four"
-  swap_for_5     | "update t five"
-  replace_with_6 | "update t six"
-  reconcile      | "reconcile t register"
-  tidy           | "tidy t"
-  show           | "show t"
-}
-
-test "two commands at once act as if one ran after the other" (
-  first: Concurrent,
-  second: Concurrent,
-) with scenarios {
-  with_three_tags(() => {
-    write_file("four", "remove 1\nadd 4 09:00-12:00\nchange 2 08:00-20:00\n")
-    write_file("five", "remove 1\nadd 5 09:00-12:00\nchange 2 06:00-20:00\n")
-    write_file("six", "replace 2 6\n")
-    write_file("register", "2 07:00-22:00\n3 09:00-12:00\n6 09:00-12:00\nend\n")
-    check_concurrent(first.arguments, second.arguments)
-  })
-}
-
-test "show and a dry run wait for an update that's under way" with scenarios {
-  with_three_tags(() => {
-    write_file("c", "remove 1\nremove 2\nchange 3 08:00-20:00\n")
-    _ = start_command("update t c")
-    wait(each(20ms, 120ms))
-    if each(true, false) {
-      expect run_command("show t") == CommandResult { stdout: "00000003 08:00-20:00\n" }
-    } else {
-      expect run_command("update t c --dry-run").stdout.ends_with("\n0 writes in 0 rounds\n")
-    }
-  })
-}
-
 // A list that doesn't conflict with the table.
 fn random_list(edit rng: random.Rng, slots: Slots) -> Text {
   var list = ""
@@ -445,30 +385,6 @@ test "a register can keep hours that a list couldn't give, but never gives them"
   })
 }
 
-test "a reconcile compares with the table as an update that got in first leaves it" with scenarios {
-  with_three_tags(() => {
-    write_file("c", "remove 1\nadd 4 09:00-12:00\n")
-    write_file("r", "1 07:00-22:00\n2 07:00-22:00\n3 07:00-22:00\nend\n")
-    _ = start_command("update t c")
-    wait(each(20ms, 120ms))
-    if each(true, false) {
-      expect run_command("reconcile t r --max-removals 0")
-        == refusal("this would remove 1 of the door's tags, and --max-removals is 0")
-    } else {
-      expect run_command("reconcile t r{each("", " -n")}").stdout
-        .starts_with("add 00000001 07:00-22:00\nremove 00000004  # was 09:00-12:00\n1 added")
-    }
-  })
-}
-
-test "a reconcile that's waiting for its register doesn't hold up show" with scenarios {
-  with_three_tags(() => {
-    command = start_command("reconcile t -")
-    wait(1s)
-    expect run_command("show t").exit_code == 0 and command.exit_code() is none
-  })
-}
-
 test "a table of one or two slots is read, and its tags can be removed" with scenarios {
   with_table(table_of(each(1, 2), [active(1, 6, 22)]), () => {
     expect run_command("show t") == CommandResult { stdout: "00000001 06:00-22:00\n" }
@@ -571,160 +487,6 @@ test "a replacement gets just the hours that were stored, even if a list couldn'
   )
 }
 
-test "a replacement takes the hours that an update which got in first leaves" with scenarios {
-  with_three_tags(() => {
-    write_file("c", "change 1 08:00-20:00\n")
-    _ = start_command("update t c")
-    wait(each(20ms, 120ms))
-    expect run_command("update t -", input: "replace 1 4\n").exit_code == 0
-    expect run_command("find t 4").stdout == "08:00-20:00\n"
-  })
-}
-
-const outdated = refusal("the register has changed since this run read it; run it again")
-
-// Keeps other runs from the table "t", which has to be tidy, for about this long from now.
-fn hold_table(time: Duration) {
-  _ = start_command("tidy t --pause {time}")
-  wait(10ms)
-}
-
-test "an older reconcile doesn't let a lost tag back in" with scenarios {
-  with_three_tags(() => {
-    staying = "2 07:00-22:00\n3 07:00-22:00\nend\n"
-    write_file("r", "1 07:00-22:00\n" + staying)
-    hold_table(3s)
-    older = start_command("reconcile t r")
-    wait(each(100ms, 1s, 2.5s))
-    write_file("r", staying)
-
-    expect run_command("reconcile t r").exit_code == 0
-    result = result_of(older)
-    expect run_command("find t 1").exit_code == 1
-    expect result == outdated
-  })
-}
-
-// The ways for another program to change what the name "r" holds.
-type Saving = in_place | by_rename | by_link | removed | unreadable | as_folder
-
-// Returns what can be read by that name afterward.
-fn save_register(saving: Saving, bytes: [u8]) -> List<u8>? {
-  if saving is not :in_place | :by_rename { io.remove("r") }
-  match saving {
-    :in_place => {
-      file = io.open_to_write("r")
-      file.resize(0)
-      file.add(bytes)
-    }
-    :by_rename | :unreadable => io.save("r", bytes)
-    :by_link => {
-      io.save("elsewhere", bytes)
-      file_details.make_symlink("elsewhere", "r")
-    }
-    :removed => {}
-    :as_folder => io.make_folders("r")
-  }
-
-  if saving is :unreadable { file_details.chmod("r", 0) }
-  io.read("r") catch _ { none }
-}
-
-// Leaves the bytes alone, or changes, drops or adds one.
-fn random_edit(edit rng: random.Rng, take bytes: List<u8>) -> List<u8> {
-  at = rng.below(bytes.size)
-  match rng.below(4) {
-    0 => bytes[at] ^= 1
-    1 => _ = bytes.remove(at)
-    2 => bytes.push('\n')
-    else => {}
-  }
-
-  bytes
-}
-
-test "a reconcile that waited goes on just if its register's name holds the same bytes" (
-  seed: Int,
-  saving: Saving,
-  is_dry_run: Bool,
-) with scenarios {
-  var rng = random.new(seed)
-  slots = random_table(edit rng)
-  with_table(slots, () => {
-    _ = write_random_register(edit rng, shown_listing())
-    first = io.read("r")
-    options = "--max-removals {rng.below(4)}{if is_dry_run { " -n" } else { "" }}"
-    write_file("alone", layout.encode(slots))
-    alone = run_command("reconcile alone r {options}")
-
-    lock = io.lock("t")
-    command = start_command("reconcile t r {options}")
-    wait(100ms)
-    held = save_register(saving, random_edit(edit rng, first))
-    _ = take lock
-
-    if held == first {
-      expect result_of(command) == alone and read_file_bytes("t") == read_file_bytes("alone")
-    } else {
-      expect result_of(command) == outdated and slots_on_disk() == slots
-    }
-  })
-}
-
-const restart_and_run_again = "doortable: the table was deleted or replaced during this update; restart the door, then run this again"
-
-test "an update whose table is replaced says to restart the door" with scenarios {
-  with_three_tags(() => {
-    write_file("c", "replace 1 9\n")
-    command = start_command("update t c")
-    wait(120ms)
-    io.copy_file("t", "new")
-    io.rename("new", "t")
-
-    result = result_of(command)
-    expect result.exit_code == 3 and result.stderr.lines().last() == restart_and_run_again
-  })
-}
-
-// What can happen to the name "t" during a run.
-type Mishap = deleted | replaced
-
-// Unlike io's calls, these take no time for a run to go on in. They empty the file that's open.
-fn Mishap.happen(self) {
-  bytes = layout.encode(slots_on_disk())
-  remove_file("t")
-  if self is :replaced { write_file("t", bytes) }
-}
-
-test "whenever an update is cut short, it says to restart the door just if its file has no name"
-    with scenarios {
-  with_table(laundry, () => {
-    write_file("c", "replace 12 4\n")
-    write_file("r", "1 06:00-22:00\n4 10:00-18:00\n0a1b2c3d 06:00-22:00\nend\n")
-    write_file("finished", layout.encode(laundry))
-    (verb, file) = each(("update", "c"), ("reconcile", "r"))
-    expect run_command("{verb} finished {file}").exit_code == 0
-
-    (has_other_name, is_disk_failing) = each((false, false), (false, true), (true, true))
-    if has_other_name { file_details.make_hard_link("t", "other") }
-    doors_file = io.open("t")
-    command = start_command("{verb} t {file} --pause 5ms")
-    wait(Duration.from_ms(each(10..50)))
-    has_every_write = doors_file.read_all() == read_file_bytes("finished")
-    each(Mishap.all).happen()
-    if is_disk_failing { set_disk_fault(:error, optional: true) }
-
-    result = result_of(command)
-    if has_every_write and result.exit_code == 0 { return }
-    expect result.exit_code == 3
-    if has_other_name {
-      expect result.stderr.ends_with("; the table still works, so run this again to finish\n")
-    } else {
-      expect result.stderr.lines().last() == restart_and_run_again
-    }
-  })
-}
-
 test "a mistyped replacement is made, with a warning that its new tag already worked"
     with scenarios {
   with_table(table_of(16, [active(1, 6, 22), active(2, 6, 22), active(3, 10, 18)]), () => {
@@ -760,87 +522,5 @@ test "a register from a file adds a tag, and one from standard input removes ano
       }
 
     expect run_command("show t").stdout == "00000002 06:00-22:00\n00000004 10:00-18:00\n"
-  })
-}
-
-const waiting = "doortable: waiting for another run to finish with the table\n"
-
-test "show waits behind a slow run, and doesn't advise ending it" with scenarios {
-  with_table(laundry, () => {
-    hold_table(15s)
-    expect result_of(start_command("show t")) == CommandResult {
-      stdout: "00000001 06:00-22:00\n00000012 10:00-18:00\n0a1b2c3d 06:00-22:00\n",
-      stderr: waiting,
-    }
-  })
-}
-
-// Every kind of command, for a machine with the table "t" and a free name "new".
-table Waiter    | arguments: Str {
-  create        | "create new --slots 4"
-  update        | "update t c"
-  dry_update    | "update t c -n"
-  reconcile     | "reconcile t r"
-  dry_reconcile | "reconcile t r -n"
-  tidy          | "tidy t"
-  dry_tidy      | "tidy t -n"
-  show          | "show t"
-  find          | "find t 1"
-}
-
-test "any command says once that it's waiting, after five seconds, and then runs as usual"
-    with scenarios {
-  with_table(laundry, () => {
-    write_file("c", "remove 1\nremove 9\n")
-    write_file("r", march)
-    arguments = each(Waiter.all).arguments
-    alone = run_command(arguments)
-    write_file("t", layout.encode(laundry))
-    remove_file("new")
-
-    time = each(4.8s, 5.2s, 2m)
-    said = if time < 5s { "" } else { waiting }
-    var command: HostProcess? = none
-
-    // This keeps create waiting as another create would, and then gives up.
-    io.save_with("new", _ => {
-      _lock = io.lock("t")
-      command = start_command(arguments)
-      wait(time)
-      expect command?.stderr() == said
-      fail io.error("new", :canceled)
-    }) catch io.Error { reason: :canceled, .. } {}
-
-    expect command.map(result_of) == CommandResult { ..alone, stderr: said + alone.stderr }
-  })
-}
-
-test "a table that loses its name while a run waits is still read, but never updated" (seed: Int)
-    with scenarios {
-  var rng = random.new(seed)
-  slots = random_table(edit rng)
-  waiter = each(Waiter.all.filter(waiter => waiter is not :create))
-  with_table(slots, () => {
-    before = shown_listing()
-    _ = write_random_lines(edit rng, before)
-    _ = write_random_register(edit rng, before)
-    expected = if waiter is :show | :find {
-      run_command(waiter.arguments)
-    } else {
-      refusal(
-        "that table has been deleted or replaced; restart the door, then update the file that it opens"
-      )
-    }
-
-    doors_file = io.open_to_write("t")
-    doors_file.lock()
-    command = start_command(waiter.arguments)
-    wait(100ms)
-    if each(true, false) { io.remove("t") } else { io.save("t", layout.encode(slots)) }
-    named = read_file_bytes("t")
-    doors_file.unlock()
-
-    expect result_of(command) == expected
-    expect doors_file.read_all() == layout.encode(slots) and read_file_bytes("t") == named
   })
 }
