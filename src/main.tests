@@ -1,7 +1,7 @@
 // The commands that don't edit a table: create, show and find. The others' tests are in scenes/.
 import server/scenarios { CommandResult, read_file_bytes, run_command, write_file }
 import ./samples { drawn, tag }
-import ./scenes/machine { refusal, with_table }
+import ./scenes/machine { active, refusal, table_of, with_table }
 
 test "create makes an empty table, and never replaces a file" with scenarios {
   with_table(drawn("a0=7 . ."), () => {
@@ -39,5 +39,15 @@ test "a file that's missing or isn't a table is refused" with scenarios {
     write_file("notes", "the dryer is broken again\n")
     expect run_command("show notes") == refusal("can't use that file: it isn't a door's table")
     expect run_command("show x") == refusal(`"x": no such file or folder`)
+  })
+}
+
+test "a table with an unknown flag is refused, and the slot is named" with scenarios {
+  var damaged = layout.encode(table_of(16, [active(1, 6, 22)]))
+  damaged[16 + 16 * 3] = 3
+  with_table(drawn(". . ."), () => {
+    write_file("t", damaged)
+    expect run_command("show t") == refusal("can't use that file: slot 3 has an unknown flag")
+    expect read_file_bytes("t") == damaged
   })
 }

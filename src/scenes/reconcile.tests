@@ -169,3 +169,17 @@ test "a register can keep hours that a list couldn't give, but never gives them"
     expect run_command("show t").stdout == "00000001 00:00-00:00\n"
   })
 }
+
+test "hours that a list couldn't give aren't listed as a change" with scenarios {
+  with_table(table_of(16, [active(1, 0, 0), active(2, 6, 22)]), () => {
+    write_file("r", "1 00:00-00:00\nend\n")
+    stdout = """
+      remove 00000002  # was 06:00-22:00
+      0 added, 0 changed, 1 removed, 0 hidden copies cleaned up
+      longest scan: 2 slots, was 2
+      2 writes in 2 rounds
+
+      """
+    expect run_command("reconcile t r") == CommandResult { stdout }
+  })
+}

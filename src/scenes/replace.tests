@@ -1,6 +1,6 @@
 // Replacing a lost tag.
 import server/scenarios { CommandResult, run_command, write_file }
-import ../door { Hours, Record, Slot, Tag }
+import ../door { Hours, Record, Slot, Slots, Tag }
 import ./listing { already_worked }
 import ./machine { active, laundry, refusal, slots_on_disk, table_of, with_table }
 
@@ -102,6 +102,28 @@ test "an overfilled table keeps the lost tag, and says that it still works" with
     expect result.exit_code == 1 and result.stdout.starts_with("0 added, 0 changed, 0 removed")
     expect result.stderr
       == "doortable: 00000003 won't fit\ndoortable: 00000001 still works, since it wasn't replaced\n"
+    expect slots_on_disk() == slots
+  })
+}
+
+test "a replacement that doesn't fit writes nothing, and its new tag isn't found" with scenarios {
+  slots: Slots = [active(1, 6, 22), door.blank, active(2, 6, 22)]
+  with_table(slots, () => {
+    stdout = """
+      0 added, 0 changed, 0 removed, 0 hidden copies cleaned up
+      longest scan: 3 slots, was 3
+      0 writes in 0 rounds
+
+      """
+    stderr = """
+      doortable: 00000003 won't fit
+      doortable: 00000001 still works, since it wasn't replaced
+
+      """
+    expect run_command("update t -", input: "replace 1 3\n")
+      == CommandResult { exit_code: 1, stdout, stderr }
+    expect run_command("find t 3")
+      == CommandResult { exit_code: 1, stderr: "doortable: 00000003 isn't in the table\n" }
     expect slots_on_disk() == slots
   })
 }

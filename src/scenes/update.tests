@@ -82,6 +82,33 @@ test "a dry run lists the writes that tidy then makes" with scenarios {
   })
 }
 
+test "after a tidy, a list gives hours that run past midnight or all day" with scenarios {
+  var slots: Slots = List.filled(16, door.blank)
+  slots[5].flag = :removed
+  slots[6] = active(4, 6, 22)
+  slots[7] = active(4, 10, 18)
+  with_table(slots, () => {
+    tidied = """
+      0 added, 0 changed, 0 removed, 1 hidden copy cleaned up
+      longest scan: 2 slots, was 4
+      6 writes in 5 rounds
+
+      """
+    expect run_command("tidy t") == CommandResult { stdout: tidied }
+
+    input = "change 0004 22:00-06:00  # nights\r\nadd FFFFFFFFFFFFFFFF 00:00-24:00\r\n"
+    updated = """
+      1 added, 1 changed, 0 removed, 0 hidden copies cleaned up
+      longest scan: 3 slots, was 2
+      9 writes in 9 rounds
+
+      """
+    expect run_command("update t -", input) == CommandResult { stdout: updated }
+    expect run_command("create t --slots 16") == refusal(`"t": it already exists`)
+    expect run_command("find t 04") == CommandResult { stdout: "22:00-06:00\n" }
+  })
+}
+
 test "a dry run of an update plans its changes, and makes none" with scenarios {
   with_three_tags(() => {
     before = read_file_bytes("t")
