@@ -3,6 +3,7 @@ import ./changes { Change }
 import ./door { Hours, Tag }
 import ./plan { Plan }
 import ./samples { asked, drawn, hours, replaced, tag, without_leftovers }
+import ./admission
 
 fn planned(drawing: Str, drawn_changes: Str, drawn_replacements: Str = "") -> Plan {
   slots = drawn(drawing)
@@ -85,7 +86,7 @@ fn used_in_fresh_table(records: [Record], size: Size) -> List<Bool> {
 
 // The plan has to be approved, and has to leave a table as tidy as a new one.
 fn check_plan(slots: Slots, wanted: Changes) {
-  accepted = changes.admit(slots, wanted).accepted
+  accepted = admission.admit(slots, wanted).accepted
   approved = plan.approve(slots, accepted, propose(slots, accepted)) else panic("not approved")
   expect approved.after.map(slot => slot.flag)
     == used_in_fresh_table(door.records(approved.after), slots.size)
@@ -133,7 +134,7 @@ test "a table can be updated again after a kill at any write" (seed: Int) {
 
     check_plan(slots, wanted)
 
-    proposed = propose(slots, changes.admit(slots, wanted).accepted)
+    proposed = propose(slots, admission.admit(slots, wanted).accepted)
     last = rng.below(2 * proposed.size + 1)
     for index, round in proposed.first_items(last + 1) {
       var landed = copy round

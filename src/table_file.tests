@@ -1,14 +1,15 @@
 import system { FakeDisk }
 import ./changes { Change, Changes }
-import ./door { Record, Tag }
+import ./door { Tag }
 import ./planner
 import ./samples { asked, drawn, hours }
+import ./admission
 
 with Fs, Disk, FileInfo, FileControl = FakeDisk.new()
 
 fn update(wanted: Changes) {
   editor = open_to_edit("t")
-  accepted = changes.admit(editor.slots, wanted).accepted
+  accepted = admission.admit(editor.slots, wanted).accepted
   approved = plan.approve(editor.slots, accepted, planner.propose(editor.slots, accepted))
     else panic("not approved")
   editor.carry_out(approved, 50ms)

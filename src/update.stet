@@ -10,6 +10,7 @@ import ./register_file { Source }
 import ./report
 import ./safety { answers_old_or_new, finds_lost_or_new, wanted }
 import ./table_file { was_read }
+import ./admission
 
 // A request only becomes changes once the table has been read, under its lock.
 pub type Request = list(ChangeList) | register(Register, max_removals: Int, source: Source?)
@@ -68,7 +69,7 @@ pub spec fn is_reconciled(before: Slots, listed: Register, after: Slots, no_room
 }
 
 fn prepare(slots: Slots, asked: Changes, replacements: Replacements = Map()) -> Outcome {
-  claim fails == changes.has_conflict(slots, asked)
+  claim fails == admission.has_conflict(slots, asked)
   claim if succeeds { result.plan.before == slots }
   claim if succeeds { identical(result.plan.replacements, replacements) }
   claim if succeeds { is_right(slots, asked, result.plan.after, result.no_room) }
@@ -94,20 +95,20 @@ fn prepare(slots: Slots, asked: Changes, replacements: Replacements = Map()) -> 
   // The room that the removals leave goes to the first changes, and an overfilled table stays so.
   claim if succeeds {
     every at, tag in asked.keys() {
-      at >= changes.room_to_add(slots, asked) or not result.no_room.has(tag)
+      at >= admission.room_to_add(slots, asked) or not result.no_room.has(tag)
     }
   }
 
-  claim if succeeds and changes.room_to_add(slots, asked) < 0 {
+  claim if succeeds and admission.room_to_add(slots, asked) < 0 {
     door.records(result.plan.after).size > result.plan.after.size - 2
   }
 
-  admission = changes.admit(slots, asked)
-  proposed = planner.propose(slots, admission.accepted, replacements)
-  approved = plan.approve(slots, admission.accepted, proposed, replacements)
+  admitted = admission.admit(slots, asked)
+  proposed = planner.propose(slots, admitted.accepted, replacements)
+  approved = plan.approve(slots, admitted.accepted, proposed, replacements)
     else panic("the planner proposed unsafe writes, so none were made")
-  proof room_is_counted_right(slots, admission.accepted, approved.after)
-  Outcome { plan: approved, no_room: admission.no_room }
+  proof room_is_counted_right(slots, admitted.accepted, approved.after)
+  Outcome { plan: approved, no_room: admitted.no_room }
 }
 
 // Whether the plan makes only changes that were asked for, and no more removals than are allowed.
@@ -148,7 +149,7 @@ fn prepare_list(slots: Slots, list: ChangeList) -> Outcome {
   outcome = prepare(slots, needed, list.replacements)
 
   // Either every missing new tag fits, or the table is overfilled and none does.
-  spec is_overfilled = changes.room_to_add(slots, needed) < 0
+  spec is_overfilled = admission.room_to_add(slots, needed) < 0
   prove every new, _ in list.replacements {
     outcome.no_room.has(new) == (is_overfilled and answer(slots, new) is none)
   }
@@ -380,7 +381,7 @@ proof fn room_is_counted_right(before: Slots, accepted: Changes, after: Slots) {
     change is :remove or (change is :add(_)) == (answer(before, tag) is none)
   }
 
-  claim changes.room_after(before, accepted) == before.size - 2 - door.records(after).size
+  claim admission.room_after(before, accepted) == before.size - 2 - door.records(after).size
 
   staying = door.records(before)
     .filter(record => accepted.get(record.tag) is not some(:remove))
