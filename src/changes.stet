@@ -1,7 +1,7 @@
 // The changes that someone asks for.
 import ./admission { has_conflict, reserved_slots, room_to_add }
 import ./door { Hours, Slots, Tag }
-import ./notation
+import ./lines { Mistake }
 
 pub type Change = add(Hours) | change(Hours) | remove
 
@@ -21,22 +21,6 @@ pub fn Change.hours(self) -> Hours? {
     :remove => none
   }
 }
-
-// What can be wrong with a line of a list or of a register.
-pub table Mistake | message: LogLine {
-  bad_form        | "expected `add TAG HOURS`, `change TAG HOURS`, `remove TAG` or `replace OLD NEW`"
-  bad_tag         | "expected a tag's hexadecimal number, such as 04a1b2c3"
-  bad_hours       | "expected two different times, such as 07:00-22:00"
-  repeated        | "an earlier line has the same tag"
-  same_tag        | "a tag can't be replaced with the same tag"
-  other_break     | "expected lines that end in LF or CR LF, and no other kind of line break"
-  cut_off         | "the list may be cut off, since its last line needs a line ending"
-  bad_entry       | "expected `TAG HOURS` or `end`"
-  after_end       | "expected only comments and blank lines after `end`"
-  entry_cut_off   | "the register may be cut off, since it needs `end` and a final line ending"
-}
-
-pub data BadLine { number: Int, mistake: Mistake }
 
 // A change that suggests a mistyped tag, and could let in or lock out the wrong person.
 pub type Conflict = already_there(Tag) | not_there(Tag) | nothing_to_replace(Tag)
@@ -60,66 +44,18 @@ pub fn ChangeList.new() -> ChangeList {
 
 fn ChangeList.has(self, tag: Tag) -> Bool { @changes.has(tag) or @replacements.has(tag) }
 
+pub const same_tag = Mistake { message: "a tag can't be replaced with the same tag" }
+
 pub fn ChangeList.add_change(edit self, tag: Tag, change: Change) {
-  if @has(tag) { fail Mistake.repeated }
+  if @has(tag) { fail lines.repeated }
   @changes[tag] = change
 }
 
 pub fn ChangeList.add_replacement(edit self, lost: Tag, new: Tag) {
-  if lost == new { fail Mistake.same_tag }
-  if @has(lost) or @has(new) { fail Mistake.repeated }
+  if lost == new { fail same_tag }
+  if @has(lost) or @has(new) { fail lines.repeated }
   @changes[lost] = :remove
   @replacements[new] = lost
-}
-
-fn parse_tag(text: Str) -> Tag { notation.parse_tag(text) else fail Mistake.bad_tag }
-
-fn parse_hours(text: Str) -> Hours { notation.parse_hours(text) else fail Mistake.bad_hours }
-
-// Unicode's line breaks besides LF: CR, VT, FF, NEL, and the line and paragraph separators.
-fn is_other_break(char: Char) -> Bool {
-  char is '\r' | '\u{b}' | '\u{c}' | '\u{85}' | '\u{2028}' | '\u{2029}'
-}
-
-// The words that come before a line's comment.
-pub fn words_of(line: Str) -> List<Str> {
-  // An editor may show what follows as another line, which a comment would swallow unnoticed.
-  if line.trim().chars.any(is_other_break) { fail Mistake.other_break }
-  (uncommented, _) = line.cut('#')
-  uncommented.words().list()
-}
-
-// The last line's number, if it has no LF. What's left of a line can be another valid one, as
-// `remove 1` is of `remove 12`.
-pub fn unfinished_line(bytes: [u8]) -> Int? {
-  if try bytes.last() == '\n' { none } else { bytes.count(byte => byte == '\n') + 1 }
-}
-
-fn parse_line(edit list: ChangeList, line: Str) {
-  words = words_of(line)
-  change: Change = match words {
-    [] => return
-    ["add", _, hours] => :add(parse_hours(hours))
-    ["change", _, hours] => :change(parse_hours(hours))
-    ["remove", _] => :remove
-    ["replace", lost, new] => return list.add_replacement(parse_tag(lost), parse_tag(new))
-    else => fail Mistake.bad_form
-  }
-
-  list.add_change(parse_tag(words[1]), change)
-}
-
-pub fn parse(bytes: [u8]) -> ChangeList {
-  if unfinished_line(bytes) is some(number) { fail BadLine { number, mistake: :cut_off } }
-
-  // Bytes that aren't UTF-8 are harmless in a comment, and are refused anywhere else.
-  text = bytes.utf8_lossy()
-  var list = ChangeList.new()
-  for index, line in text.lines() {
-    parse_line(edit list, line) catch mistake { fail BadLine { number: index + 1, mistake } }
-  }
-
-  list
 }
 
 spec fn cannot_replace(slots: Slots, lost: Tag, new: Tag) -> Bool {

@@ -5,6 +5,8 @@ import io
 import ./changes { ChangeList }
 import ./door { Tag }
 import ./layout
+import ./lines
+import ./list_file
 import ./notation { hours_text, tag_text }
 import ./register
 import ./register_file
@@ -162,22 +164,14 @@ table Exit  | code: u8 {
 
 type NotATag { text: Text }
 
-fn read_changes(file: cli.FileOrDash) -> ChangeList {
-  // No changes come from a list that stops partway through a line.
-  claim if succeeds {
-    io.Reader.read_all.calls.size == 1
-      and every io.Reader.read_all(_, _) returned bytes { bytes.is_empty() or bytes.last() == '\n' }
-  }
-
-  changes.parse(io.reader_or_stdin(file.path()).read_all())
-}
-
 // Whether the command names this table, and the request was read from its list or its register.
 spec fn is_asked_by(command: Command, path: Path, request: Request) -> Bool {
   match command {
     :update(table, file, _) => path == table.path()
       and request is :list(asked)
-      and any read_changes(source) returned listed { source == file and identical(listed, asked) }
+      and any list_file.read(source) returned listed {
+        source == file.path() and identical(listed, asked)
+      }
     :reconcile(table, file, options) => path == table.path()
       and request is :register(given, max_removals, _)
       and max_removals == options.max_removals.count
@@ -293,7 +287,8 @@ fn run(command: Command) -> Exit {
       table_file.create(table.path(), options.slots.count)
       :done
     }
-    :update(table, file, options) => update_table(table.path(), :list(read_changes(file)), options)
+    :update(table, file, options) =>
+      update_table(table.path(), :list(list_file.read(file.path())), options)
     :reconcile(table, file, options) => {
       // The register comes before the lock, since a `show` of this table may be writing it.
       reading = register_file.read(file.path())
@@ -308,7 +303,7 @@ fn run(command: Command) -> Exit {
 
 fn stop(exit: Exit, message: LogLine) -> u8 { io.report(exit.code, "doortable: {message}") }
 
-fn describe(line: changes.BadLine) -> LogLine { "line {line.number}: {line.mistake.message}" }
+fn describe(line: lines.BadLine) -> LogLine { "line {line.number}: {line.mistake.message}" }
 
 spec fn is_real_update(command: Command) -> Bool {
   match command {
@@ -338,7 +333,7 @@ fn main() -> u8 {
     return match e {
       io.Error(error) => stop(:refused, "{error}")
       layout.Damage(damage) => stop(:refused, "can't use that file: {damage}")
-      changes.BadLine(line) => stop(:refused, describe(line))
+      lines.BadLine(line) => stop(:refused, describe(line))
       changes.Conflict(:already_there(tag)) =>
         stop(:refused, "can't add {tag_text(tag)}: it's there already, with other hours")
       changes.Conflict(:not_there(tag)) =>

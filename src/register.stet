@@ -1,6 +1,7 @@
 // The register of who may use the laundry, and the changes that make a table match it.
-import ./changes { BadLine, Change, Changes, Mistake }
+import ./changes { Change, Changes }
 import ./door { Hours, Slots, Tag, answer }
+import ./lines { BadLine, Mistake, bad_hours, parse_tag, repeated, unfinished_line, words_of }
 import ./notation
 
 pub data Register {
@@ -14,8 +15,15 @@ pub data Register {
 // The register may have lost its last lines. This has the first bad one among the rest, if any.
 pub data NoEnd { bad_line: BadLine? }
 
+const bad_entry = Mistake { message: "expected `TAG HOURS` or `end`" }
+const after_end = Mistake { message: "expected only comments and blank lines after `end`" }
+
+const cut_off = Mistake {
+  message: "the register may be cut off, since it needs `end` and a final line ending",
+}
+
 fn is_end(line: Str) -> Bool {
-  words = changes.words_of(line) catch _ { return false }
+  words = words_of(line) catch _ { return false }
   words is ["end"]
 }
 
@@ -24,15 +32,15 @@ pub spec fn has_end(bytes: [u8]) -> Bool {
 }
 
 fn Register.parse_line(edit self, number: Int, line: Str, is_after_end: Bool) {
-  words = changes.words_of(line)
-  if is_after_end and not words.is_empty() { fail Mistake.after_end }
+  words = words_of(line)
+  if is_after_end and not words.is_empty() { fail after_end }
   if words is [] | ["end"] { return }
 
-  [tag_word, hours_word] = words else fail Mistake.bad_entry
-  tag = notation.parse_tag(tag_word) else fail Mistake.bad_tag
+  [tag_word, hours_word] = words else fail bad_entry
+  tag = parse_tag(tag_word)
   usual = notation.parse_hours(hours_word)
-  hours = usual else notation.parse_stored_hours(hours_word) else fail Mistake.bad_hours
-  if @hours.has(tag) { fail Mistake.repeated }
+  hours = usual else notation.parse_stored_hours(hours_word) else fail bad_hours
+  if @hours.has(tag) { fail repeated }
   @hours[tag] = hours
   if usual is none { @odd_lines[tag] = number }
 }
@@ -40,9 +48,7 @@ fn Register.parse_line(edit self, number: Int, line: Str, is_after_end: Bool) {
 pub fn parse(bytes: [u8]) -> Register {
   claim if succeeds { bytes.last() == '\n' and has_end(bytes) }
 
-  if changes.unfinished_line(bytes) is some(number) {
-    fail BadLine { number, mistake: :entry_cut_off }
-  }
+  if unfinished_line(bytes) is some(number) { fail BadLine { number, mistake: cut_off } }
 
   text = bytes.utf8_lossy()
   lines = text.lines()
@@ -97,7 +103,7 @@ pub fn Register.changes_for(self, slots: Slots, max_removals: Int) -> Changes {
   }
 
   for tag, number in @odd_lines {
-    if door.find(slots, tag) != @hours.get(tag) { fail BadLine { number, mistake: :bad_hours } }
+    if door.find(slots, tag) != @hours.get(tag) { fail BadLine { number, mistake: bad_hours } }
   }
 
   prove every tag, _ in @odd_lines { answer(slots, tag) == @hours.get(tag) }

@@ -1,3 +1,4 @@
+import ./lines { bad_tag, other_break }
 import ./samples { asked, drawn, hours, tag }
 
 fn entries(register: Register) -> List<(u64, Hours)> {
@@ -12,15 +13,15 @@ test "reads the tags in order, and skips comments and blank lines" {
 }
 
 table BadEntry | line: Str              | mistake: Mistake {
-  no_hours     | "2"                    | :bad_entry
-  change       | "add 2 07:00-22:00"    | :bad_entry
-  upper_case   | "END"                  | :bad_entry
-  end_as_tag   | "end 07:00-22:00"      | :bad_tag
-  removal      | "remove 2"             | :bad_tag
-  short_hours  | "2 7-22"               | :bad_hours
-  same_tag     | "00A 07:00-22:00"      | :repeated
-  hidden_entry | "# new\r2 07:00-22:00" | :other_break
-  hidden_end   | "# that's all\u{b}end" | :other_break
+  no_hours     | "2"                    | bad_entry
+  change       | "add 2 07:00-22:00"    | bad_entry
+  upper_case   | "END"                  | bad_entry
+  end_as_tag   | "end 07:00-22:00"      | bad_tag
+  removal      | "remove 2"             | bad_tag
+  short_hours  | "2 7-22"               | bad_hours
+  same_tag     | "00A 07:00-22:00"      | repeated
+  hidden_entry | "# new\r2 07:00-22:00" | other_break
+  hidden_end   | "# that's all\u{b}end" | other_break
 }
 
 test "names the first bad line, and a missing `end` as well" {
@@ -38,10 +39,10 @@ test "a register needs `end`, even if it's empty" {
 test "nothing but comments may follow `end`" {
   expect parse("end\n\n{each("1 07:00-22:00", "end", "key")}\n") fails BadLine {
     number: 3,
-    mistake: :after_end,
+    mistake: after_end,
   }
 
-  expect parse("end\n# new\r1 07:00-22:00\n") fails BadLine { number: 2, mistake: :other_break }
+  expect parse("end\n# new\r1 07:00-22:00\n") fails BadLine { number: 2, mistake: other_break }
   expect parse("end  # new\r1 07:00-22:00\n") fails NoEnd { bad_line: some(_) }
 }
 
@@ -70,7 +71,7 @@ test "wherever a register is cut, it's refused or has all of its tags" (
   for at, byte in text.bytes {
     cut = text.bytes[..at + 1]
     if byte != '\n' {
-      expect parse(cut) fails BadLine { number: line_number, mistake: :entry_cut_off }
+      expect parse(cut) fails BadLine { number: line_number, mistake: cut_off }
       continue
     }
 
