@@ -340,7 +340,7 @@ fn main() -> u8 {
         stop(:refused, "can't change {tag_text(tag)}: it isn't in the table")
       changes.Conflict(:nothing_to_replace(tag)) =>
         stop(:refused, "can't replace {tag_text(tag)}: neither it nor the new tag is in the table")
-      register.NoEnd(cut) => {
+      register_file.NoEnd(cut) => {
         if cut.bad_line is some(line) { Log.line("doortable: {describe(line)}") }
         stop(:refused, "the register may be cut off, since it needs `end` as its last line")
       }

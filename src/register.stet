@@ -1,8 +1,7 @@
 // The register of who may use the laundry, and the changes that make a table match it.
 import ./changes { Change, Changes }
 import ./door { Hours, Slots, Tag, answer }
-import ./lines { BadLine, Mistake, bad_hours, parse_tag, repeated, unfinished_line, words_of }
-import ./notation
+import ./lines { BadLine, bad_hours }
 
 pub data Register {
   hours: Map<Tag, Hours> = Map(),  // in the order of their lines
@@ -10,61 +9,6 @@ pub data Register {
   // The line of each tag whose hours a list of changes couldn't give. `show` prints such hours if
   // another program stored them, so the line is only bad if the door doesn't have them already.
   odd_lines: Map<Tag, Int> = Map(),
-}
-
-// The register may have lost its last lines. This has the first bad one among the rest, if any.
-pub data NoEnd { bad_line: BadLine? }
-
-const bad_entry = Mistake { message: "expected `TAG HOURS` or `end`" }
-const after_end = Mistake { message: "expected only comments and blank lines after `end`" }
-
-const cut_off = Mistake {
-  message: "the register may be cut off, since it needs `end` and a final line ending",
-}
-
-fn is_end(line: Str) -> Bool {
-  words = words_of(line) catch _ { return false }
-  words is ["end"]
-}
-
-pub spec fn has_end(bytes: [u8]) -> Bool {
-  any line in bytes.utf8_lossy().lines() { is_end(line) }
-}
-
-fn Register.parse_line(edit self, number: Int, line: Str, is_after_end: Bool) {
-  words = words_of(line)
-  if is_after_end and not words.is_empty() { fail after_end }
-  if words is [] | ["end"] { return }
-
-  [tag_word, hours_word] = words else fail bad_entry
-  tag = parse_tag(tag_word)
-  usual = notation.parse_hours(hours_word)
-  hours = usual else notation.parse_stored_hours(hours_word) else fail bad_hours
-  if @hours.has(tag) { fail repeated }
-  @hours[tag] = hours
-  if usual is none { @odd_lines[tag] = number }
-}
-
-pub fn parse(bytes: [u8]) -> Register {
-  claim if succeeds { bytes.last() == '\n' and has_end(bytes) }
-
-  if unfinished_line(bytes) is some(number) { fail BadLine { number, mistake: cut_off } }
-
-  text = bytes.utf8_lossy()
-  lines = text.lines()
-  end = lines.find_where(is_end)
-  var register = Register {}
-  for index, line in lines {
-    number = index + 1
-    register.parse_line(number, line, is_after_end: end is some(at) and index > at) catch mistake {
-      bad_line = BadLine { number, mistake }
-      if end is none { fail NoEnd { bad_line } }
-      fail bad_line
-    }
-  }
-
-  if end is none { fail NoEnd { bad_line: none } }
-  register
 }
 
 // The register may be another building's.
