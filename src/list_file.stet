@@ -1,6 +1,7 @@
 // Reading a list of changes.
 import io
-import ./changes { Change, ChangeList }
+import ./change_list { ChangeList }
+import ./changes { Change }
 import ./lines { BadLine, Mistake, parse_hours, parse_tag, unfinished_line, words_of }
 
 const bad_form = Mistake {

@@ -1,4 +1,4 @@
-import ./changes { same_tag }
+import ./change_list { same_tag }
 import ./door { Hours, Tag }
 import ./lines { bad_hours, bad_tag, other_break, repeated }
 import ./samples { hours }

@@ -2,7 +2,8 @@
 import cli
 import file_details
 import io
-import ./changes { ChangeList }
+import ./change_list { ChangeList }
+import ./changes
 import ./door { Tag }
 import ./layout
 import ./lines

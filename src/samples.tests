@@ -1,5 +1,6 @@
 // Small tables for the tests, drawn as text.
-import ./changes { Change, ChangeList, Changes, Replacements }
+import ./change_list { ChangeList }
+import ./changes { Change, Changes, Replacements }
 import ./door { Hours, Record, Slot, Slots, Tag }
 
 // A different set of hours for each digit.

@@ -1,6 +1,7 @@
 // An update from start to end: what fits, a plan for it, and the writes.
 import io
-import ./changes { ChangeList, Changes, Replacements }
+import ./change_list { ChangeList }
+import ./changes { Changes, Replacements }
 import ./door { Slots, Tag, answer }
 import ./on_disk
 import ./plan { Plan }
