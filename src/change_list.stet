@@ -1,6 +1,6 @@
 // A list of changes, and what its replacements come to in a given table.
 import ./admission { has_conflict, reserved_slots, room_to_add }
-import ./changes { Change, Changes, Conflict, Replacements }
+import ./changes { Change, Changes, Conflict, Replacements, no_replacements }
 import ./door { Slots, Tag }
 import ./lines { Mistake }
 
@@ -8,11 +8,13 @@ import ./lines { Mistake }
 // tag isn't, since only the table knows the hours.
 pub type ChangeList {
   pub readonly changes: Changes = Map(),
-  pub readonly replacements: Replacements = Map(),
+  pub readonly replacements: Replacements = no_replacements,
 }
-  claim every new, lost in @replacements { not @changes.has(new) and @changes.get(lost) == :remove }
-  claim every new, lost in @replacements {
-    every other, its_lost in @replacements { other == new or its_lost != lost }
+  claim every new, lost in @replacements.lost_by_new {
+    not @changes.has(new) and @changes.get(lost) == :remove
+  }
+  claim every new, lost in @replacements.lost_by_new {
+    every other, its_lost in @replacements.lost_by_new { other == new or its_lost != lost }
   }
 
 pub fn ChangeList.new() -> ChangeList {
@@ -21,7 +23,7 @@ pub fn ChangeList.new() -> ChangeList {
   ChangeList {}
 }
 
-fn ChangeList.has(self, tag: Tag) -> Bool { @changes.has(tag) or @replacements.has(tag) }
+fn ChangeList.has(self, tag: Tag) -> Bool { @changes.has(tag) or @replacements.has_new(tag) }
 
 pub const same_tag = Mistake { message: "a tag can't be replaced with the same tag" }
 
@@ -34,7 +36,7 @@ pub fn ChangeList.add_replacement(edit self, lost: Tag, new: Tag) {
   if lost == new { fail same_tag }
   if @has(lost) or @has(new) { fail lines.repeated }
   @changes[lost] = :remove
-  @replacements[new] = lost
+  @replacements.add(lost, new)
 }
 
 spec fn cannot_replace(slots: Slots, lost: Tag, new: Tag) -> Bool {
@@ -47,12 +49,12 @@ spec fn cannot_replace(slots: Slots, lost: Tag, new: Tag) -> Bool {
 
 pub spec fn ChangeList.is_refused(self, slots: Slots) -> Bool {
   has_conflict(slots, @changes)
-    or any new, lost in @replacements { cannot_replace(slots, lost, new) }
+    or any new, lost in @replacements.lost_by_new { cannot_replace(slots, lost, new) }
 }
 
 // The change that the list asks for a tag, given what the door finds in this table.
 pub spec fn ChangeList.asks(self, slots: Slots, tag: Tag) -> Change? {
-  if @replacements.get(tag) is some(lost) and door.answer(slots, lost) is some(hours) {
+  if @replacements.lost_for(tag) is some(lost) and door.answer(slots, lost) is some(hours) {
     :add(hours)
   } else {
     @changes.get(tag)
@@ -61,19 +63,19 @@ pub spec fn ChangeList.asks(self, slots: Slots, tag: Tag) -> Change? {
 
 // Whether this is a lost tag whose replacement the door doesn't find.
 pub spec fn ChangeList.is_handed_over(self, slots: Slots, tag: Tag) -> Bool {
-  any new, lost in @replacements { lost == tag and door.answer(slots, new) is none }
+  any new, lost in @replacements.lost_by_new { lost == tag and door.answer(slots, new) is none }
 }
 
 // The changes that the list comes to in this table. The new tags are added first, so that they get
 // the room that the lost ones leave.
 pub fn ChangeList.changes_for(self, slots: Slots) -> Changes {
-  claim fails == any new, lost in @replacements { cannot_replace(slots, lost, new) }
+  claim fails == any new, lost in @replacements.lost_by_new { cannot_replace(slots, lost, new) }
 
   // Each tag gets the change that's asked for, but for a new tag that's there already, and a lost
   // one that an overfilled table has to keep.
   claim if succeeds {
     every tag: Tag {
-      is_there = @replacements.has(tag) and door.answer(slots, tag) is not none
+      is_there = @replacements.has_new(tag) and door.answer(slots, tag) is not none
       is_kept = @is_handed_over(slots, tag) and room_to_add(slots, result) < 0
       result.get(tag) == if is_there or is_kept { none } else { @asks(slots, tag) }
     }
@@ -82,24 +84,25 @@ pub fn ChangeList.changes_for(self, slots: Slots) -> Changes {
   // In any other table, the room lasts for all the new tags.
   claim if succeeds and room_to_add(slots, result) >= 0 {
     every at, tag in result.keys() {
-      not @replacements.has(tag) or at < room_to_add(slots, result)
+      not @replacements.has_new(tag) or at < room_to_add(slots, result)
     }
   }
 
   var needed = Map<Tag, Change>(), handed_over = Set<Tag>()
-  for new, lost in @replacements {
+  for new, lost in @replacements.lost_by_new {
     invariant every tag: Tag {
-      is_added = @replacements.has(tag) and not _rest.has(tag) and door.answer(slots, tag) is none
+      is_added =
+        @replacements.has_new(tag) and not _rest.has(tag) and door.answer(slots, tag) is none
       needed.get(tag) == if is_added { @asks(slots, tag) } else { none }
     }
 
     invariant every tag in handed_over {
-      door.answer(slots, tag) is not none and any other, its_lost in @replacements {
+      door.answer(slots, tag) is not none and any other, its_lost in @replacements.lost_by_new {
         its_lost == tag and not _rest.has(other) and door.answer(slots, other) is none
       }
     }
 
-    invariant every other, its_lost in @replacements {
+    invariant every other, its_lost in @replacements.lost_by_new {
       _rest.has(other)
         or (not cannot_replace(slots, its_lost, other)
           and (handed_over.has(its_lost) or door.answer(slots, other) is not none))
@@ -136,7 +139,7 @@ pub fn ChangeList.changes_for(self, slots: Slots) -> Changes {
     }
 
     invariant every at, other in needed.keys() {
-      not @replacements.has(other) or at < handed_over.size
+      not @replacements.has_new(other) or at < handed_over.size
     }
 
     if not (is_overfilled and handed_over.has(tag)) { needed[tag] = change }

@@ -23,7 +23,7 @@ test "names the line that has a mistake" {
 test "a replacement is read as its lost tag's removal, and a new tag to take over" {
   list = parse("replace\t0A b  # lost\r\n")
   expect list.changes == Map.of_pairs([(Tag { number: 10 }, Change.remove)])
-  expect list.replacements == Map.of_pairs([(Tag { number: 11 }, Tag { number: 10 })])
+  expect list.replacements.lost_by_new == Map.of_pairs([(Tag { number: 11 }, Tag { number: 10 })])
 }
 
 test "a replacement has two different tags, and nothing else" {

@@ -243,7 +243,7 @@ fn update_table(table: Path, request: Request, options: Update) -> Exit {
     invariant every report_no_room(named) returned _ { outcome.no_room.has(named) }
 
     report_no_room(tag)
-    if outcome.plan.replacements.get(tag) is some(lost) {
+    if outcome.plan.replacements.lost_for(tag) is some(lost) {
       Log.line("doortable: {tag_text(lost)} still works, since it wasn't replaced")
     }
   }

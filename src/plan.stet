@@ -61,8 +61,8 @@ pub type Plan {
 pub fn approve(
   before: Slots,
   changes: Changes,
+  replacements: Replacements,
   take proposed: List<Round>,
-  replacements: Replacements = Map(),
 ) -> Plan? {
   claim if result is some(plan) { plan.before == before and identical(plan.changes, changes) }
   claim if result is some(plan) { identical(plan.replacements, replacements) }

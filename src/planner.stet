@@ -1,5 +1,5 @@
 // Works out the rounds of an update. They're only a proposal, until plan.approve has checked them.
-import ./changes { Changes, Replacements }
+import ./changes { Changes, Replacements, no_replacements }
 import ./door { Flag, Record, Slots }
 import ./rounds { Round, Write }
 
@@ -73,7 +73,7 @@ fn Draft.place(edit self, records: [Record], replacements: Replacements) {
     start = door.start(record.tag, @slots.size)
     to = @first_free(start, @slots.size, :empty, taken) else panic("admit left room for it")
     taken.add(to)
-    outgoing = replacements.get(record.tag) else record.tag
+    outgoing = replacements.lost_for(record.tag) else record.tag
     moves.push(Move { record, to, from: door.locate(@slots, outgoing) })
   }
 
@@ -90,18 +90,19 @@ fn Draft.rewrite(edit self, records: [Record], replacements: Replacements) {
   }
 }
 
-// The changes have to be ones that changes.admit accepted for this table.
-pub fn propose(slots: Slots, changes: Changes, replacements: Replacements = Map()) -> List<Round> {
+// The changes have to be ones that admission.admit accepted for this table.
+pub fn propose(slots: Slots, changes: Changes, replacements: Replacements) -> List<Round> {
   // These tags are removed as their replacements are placed, and not before.
-  handed_over = Set.of(replacements.filter((new, _) => changes.has(new)).values())
+  handed_over = Set.of(replacements.lost_by_new.filter((new, _) => changes.has(new)).values())
 
-  var removed = List<Size>(), changed = List<Record>(), added = List<Record>()
+  // A record that's rewritten takes the place of another: its own old one, or a lost tag's.
+  var removed = List<Size>(), rewritten = List<Record>(), added = List<Record>()
   for tag, change in changes {
     match change {
       :remove if handed_over.has(tag) => {}
       :remove => removed.push(door.locate(slots, tag) else panic("admit passes over a missing tag"))
-      :change(hours) => changed.push(Record { tag, hours })
-      :add(hours) if replacements.has(tag) => changed.push(Record { tag, hours })
+      :change(hours) => rewritten.push(Record { tag, hours })
+      :add(hours) if replacements.has_new(tag) => rewritten.push(Record { tag, hours })
       :add(hours) => added.push(Record { tag, hours })
     }
   }
@@ -111,7 +112,7 @@ pub fn propose(slots: Slots, changes: Changes, replacements: Replacements = Map(
   draft.set_flags(door.hidden(slots), :removed)
   draft.set_flags(removed, :removed)
   draft.shorten_scans()
-  draft.rewrite(changed, replacements)
-  draft.place(added, Map())
+  draft.rewrite(rewritten, replacements)
+  draft.place(added, no_replacements)
   draft.rounds
 }

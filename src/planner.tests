@@ -1,5 +1,5 @@
 import random
-import ./changes { Change }
+import ./changes { Change, no_replacements }
 import ./door { Hours, Tag }
 import ./plan { Plan }
 import ./samples { asked, drawn, hours, replaced, tag, without_leftovers }
@@ -9,7 +9,7 @@ fn planned(drawing: Str, drawn_changes: Str, drawn_replacements: Str = "") -> Pl
   slots = drawn(drawing)
   wanted = asked(drawn_changes, slots.size)
   replacements = replaced(drawn_replacements, slots.size)
-  plan.approve(slots, wanted, propose(slots, wanted, replacements), replacements)
+  plan.approve(slots, wanted, replacements, propose(slots, wanted, replacements))
     else panic("the plan wasn't approved")
 }
 
@@ -87,7 +87,8 @@ fn used_in_fresh_table(records: [Record], size: Size) -> List<Bool> {
 // The plan has to be approved, and has to leave a table as tidy as a new one.
 fn check_plan(slots: Slots, wanted: Changes) {
   accepted = admission.admit(slots, wanted).accepted
-  approved = plan.approve(slots, accepted, propose(slots, accepted)) else panic("not approved")
+  proposed = propose(slots, accepted, no_replacements)
+  approved = plan.approve(slots, accepted, no_replacements, proposed) else panic("not approved")
   expect approved.after.map(slot => slot.flag)
     == used_in_fresh_table(door.records(approved.after), slots.size)
       .map(is_used => if is_used { Flag.active } else { :empty })
@@ -134,7 +135,7 @@ test "a table can be updated again after a kill at any write" (seed: Int) {
 
     check_plan(slots, wanted)
 
-    proposed = propose(slots, admission.admit(slots, wanted).accepted)
+    proposed = propose(slots, admission.admit(slots, wanted).accepted, no_replacements)
     last = rng.below(2 * proposed.size + 1)
     for index, round in proposed.first_items(last + 1) {
       var landed = copy round

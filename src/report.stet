@@ -44,7 +44,7 @@ fn working_line(new: Tag) -> LogLine {
 
 // Whether the log has a line for each replacement's new tag that the door found beforehand.
 pub spec fn has_named_working(plan: Plan) -> Bool {
-  every new, _ in plan.replacements {
+  every new, _ in plan.replacements.lost_by_new {
     answer(plan.before, new) is none or any Log.line(line) returned _ { line == working_line(new) }
   }
 }
@@ -53,7 +53,7 @@ pub spec fn has_named_working(plan: Plan) -> Bool {
 pub fn name_working(plan: Plan) {
   claim has_named_working(plan)
 
-  for new, _ in plan.replacements {
+  for new, _ in plan.replacements.lost_by_new {
     if door.find(plan.before, new) is not none { Log.line(working_line(new)) }
   }
 }

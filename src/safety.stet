@@ -1,6 +1,6 @@
 // Decides whether a round is safe to write under the door. It knows nothing of how rounds are made.
 import ./changes { Changes, Replacements }
-import ./door { Flag, Hours, Slot, Slots, Tag, answer, scan }
+import ./door { Flag, Hours, Slots, Tag, answer, scan }
 import ./rounds { Round, may_see }
 
 // What the door should answer for a tag once the changes are made.
@@ -20,7 +20,7 @@ pub spec fn has_empty_slot(slots: Slots) -> Bool {
 
 // The table is the only place that has a replacement's hours, so one of its tags has to keep them.
 pub spec fn finds_lost_or_new(seen: Slots, replacements: Replacements) -> Bool {
-  every new, lost in replacements {
+  every new, lost in replacements.lost_by_new {
     answer(seen, lost) is not none or answer(seen, new) is not none
   }
 }
@@ -123,7 +123,7 @@ fn check_replacements(before: Slots, flags: [Flag], replacements: Replacements) 
     if result and is_mix(before, flags, seen) { finds_lost_or_new(seen, replacements) }
   }
 
-  replacements.all((new, lost) => {
+  replacements.lost_by_new.all((new, lost) => {
     is_always_found(before, flags, lost) or is_always_found(before, flags, new)
   })
 }
@@ -141,12 +141,7 @@ fn keeps_an_empty_slot(before: Slots, flags: [Flag]) -> Bool {
   before.all(slot => slot.flag is not :empty)
 }
 
-pub fn check(
-  before: Slots,
-  round: Round,
-  changes: Changes,
-  replacements: Replacements = Map(),
-) -> Bool {
+pub fn check(before: Slots, round: Round, changes: Changes, replacements: Replacements) -> Bool {
   claim if result { is_safe(before, round, changes) }
   claim every seen: Slots {
     if result and may_see(before, round, seen) { finds_lost_or_new(seen, replacements) }

@@ -1,10 +1,11 @@
 // The proofs show that an unsafe round is refused. These name the classic mistakes, and show that
 // the right way to do each job is allowed.
+import ./changes { no_replacements }
 import ./rounds { Write }
 import ./samples { asked, drawn }
 
 fn allows(before: Slots, writes: [(Size, Write)], changes: Str = "") -> Bool {
-  check(before, Map.of_pairs(writes), asked(changes, before.size))
+  check(before, Map.of_pairs(writes), asked(changes, before.size), no_replacements)
 }
 
 // The table in the drawing, with one slot written but not yet active.

@@ -1,6 +1,6 @@
 // Small tables for the tests, drawn as text.
 import ./change_list { ChangeList }
-import ./changes { Change, Changes, Replacements }
+import ./changes { Change, Changes, Replacements, no_replacements }
 import ./door { Hours, Record, Slot, Slots, Tag }
 
 // A different set of hours for each digit.
@@ -48,14 +48,19 @@ pub fn asked(drawing: Str, size: Size) -> Changes {
 
 // Reads replacements such as "a0>b1", in which b1 takes over from a0.
 pub fn replaced(drawing: Str, size: Size) -> Replacements {
-  Map.of(drawing.words().list(), word => (tag(word[3..], size), tag(word, size)))
+  var replacements = copy no_replacements
+  for word in drawing.words() { replacements.add(tag(word, size), tag(word[3..], size)) }
+  replacements
 }
 
 // A list that has these changes, and then these replacements.
 pub fn listed(drawn_changes: Str, drawn_replacements: Str, size: Size) -> ChangeList {
   var list = ChangeList.new()
   for each_tag, change in asked(drawn_changes, size) { list.add_change(each_tag, change) }
-  for new, lost in replaced(drawn_replacements, size) { list.add_replacement(lost, new) }
+  for new, lost in replaced(drawn_replacements, size).lost_by_new {
+    list.add_replacement(lost, new)
+  }
+
   list
 }
 

@@ -1,5 +1,5 @@
 import system { FakeDisk }
-import ./changes { Change, Changes }
+import ./changes { Change, Changes, no_replacements }
 import ./door { Tag }
 import ./planner
 import ./samples { asked, drawn, hours }
@@ -10,8 +10,9 @@ with Fs, Disk, FileInfo, FileControl = FakeDisk.new()
 fn update(wanted: Changes) {
   editor = open_to_edit("t")
   accepted = admission.admit(editor.slots, wanted).accepted
-  approved = plan.approve(editor.slots, accepted, planner.propose(editor.slots, accepted))
-    else panic("not approved")
+  proposed = planner.propose(editor.slots, accepted, no_replacements)
+  approved =
+    plan.approve(editor.slots, accepted, no_replacements, proposed) else panic("not approved")
   editor.carry_out(approved, 50ms)
 }
 

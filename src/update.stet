@@ -1,7 +1,7 @@
 // An update from start to end: what fits, a plan for it, and the writes.
 import io
 import ./change_list { ChangeList }
-import ./changes { Changes, Replacements }
+import ./changes { Changes, Replacements, no_replacements }
 import ./door { Slots, Tag, answer }
 import ./on_disk
 import ./plan { Plan }
@@ -37,7 +37,7 @@ pub spec fn is_right(before: Slots, asked: Changes, after: Slots, no_room: [Tag]
 // in a table that has no room for new hours.
 pub spec fn is_updated(before: Slots, list: ChangeList, after: Slots, no_room: [Tag]) -> Bool {
   (every tag: Tag {
-    is_left = no_room.has(tag) or any new in no_room { list.replacements.get(new) == tag }
+    is_left = no_room.has(tag) or any new in no_room { list.replacements.lost_for(new) == tag }
     answer(after, tag) == match list.asks(before, tag) {
       some(change) if not is_left => change.hours()
       else => answer(before, tag)
@@ -69,7 +69,7 @@ pub spec fn is_reconciled(before: Slots, listed: Register, after: Slots, no_room
     }
 }
 
-fn prepare(slots: Slots, asked: Changes, replacements: Replacements = Map()) -> Outcome {
+fn prepare(slots: Slots, asked: Changes, replacements: Replacements) -> Outcome {
   claim fails == admission.has_conflict(slots, asked)
   claim if succeeds { result.plan.before == slots }
   claim if succeeds { identical(result.plan.replacements, replacements) }
@@ -106,7 +106,7 @@ fn prepare(slots: Slots, asked: Changes, replacements: Replacements = Map()) -> 
 
   admitted = admission.admit(slots, asked)
   proposed = planner.propose(slots, admitted.accepted, replacements)
-  approved = plan.approve(slots, admitted.accepted, proposed, replacements)
+  approved = plan.approve(slots, admitted.accepted, replacements, proposed)
     else panic("the planner proposed unsafe writes, so none were made")
   proof room_is_counted_right(slots, admitted.accepted, approved.after)
   Outcome { plan: approved, no_room: admitted.no_room }
@@ -151,12 +151,12 @@ fn prepare_list(slots: Slots, list: ChangeList) -> Outcome {
 
   // Either every missing new tag fits, or the table is overfilled and none does.
   spec is_overfilled = admission.room_to_add(slots, needed) < 0
-  prove every new, _ in list.replacements {
+  prove every new, _ in list.replacements.lost_by_new {
     outcome.no_room.has(new) == (is_overfilled and answer(slots, new) is none)
   }
 
   prove every tag: Tag {
-    (any new in outcome.no_room { list.replacements.get(new) == tag })
+    (any new in outcome.no_room { list.replacements.lost_for(new) == tag })
       == (is_overfilled and list.is_handed_over(slots, tag))
   }
 
@@ -165,7 +165,7 @@ fn prepare_list(slots: Slots, list: ChangeList) -> Outcome {
   }
 
   prove every tag in outcome.no_room {
-    if list.replacements.has(tag) {
+    if list.replacements.has_new(tag) {
       is_overfilled
     } else {
       needed.get(tag) == list.changes.get(tag)
@@ -186,7 +186,7 @@ fn prepare_register(slots: Slots, listed: Register, max_removals: Int) -> Outcom
     every tag, change in result.plan.changes { listed.hours.get(tag) == change.hours() }
   }
 
-  prepare(slots, listed.changes_for(slots, max_removals))
+  prepare(slots, listed.changes_for(slots, max_removals), no_replacements)
 }
 
 fn prepare_request(slots: Slots, request: Request) -> Outcome {
@@ -278,24 +278,27 @@ pub proof fn a_second_run_is_not_refused(approved: Plan, list: ChangeList, seen:
   require answers_old_or_new(approved.before, approved.changes, seen)
   require finds_lost_or_new(seen, approved.replacements)
   claim not list.is_refused(seen)
-  claim every new, lost in list.replacements {
+  claim every new, lost in list.replacements.lost_by_new {
     hours = answer(approved.before, lost)
     hours is none or answer(seen, lost) == hours or answer(seen, new) == hours
   }
 
-  prove every _, lost in list.replacements { list.changes.get(lost) == :remove }
-  prove every _, lost in list.replacements { not list.replacements.has(lost) }
-  prove every _, lost in list.replacements { list.asks(approved.before, lost) == :remove }
+  prove every _, lost in list.replacements.lost_by_new { list.changes.get(lost) == :remove }
+  prove every _, lost in list.replacements.lost_by_new { not list.replacements.has_new(lost) }
+  prove every _, lost in list.replacements.lost_by_new {
+    list.asks(approved.before, lost) == :remove
+  }
+
   prove every tag: Tag {
     answer(seen, tag) == answer(approved.before, tag)
       or (list.asks(approved.before, tag) is some(change) and answer(seen, tag) == change.hours())
   }
 
-  prove every _, lost in list.replacements {
+  prove every _, lost in list.replacements.lost_by_new {
     answer(seen, lost) is none or answer(seen, lost) == answer(approved.before, lost)
   }
 
-  prove every new, lost in list.replacements {
+  prove every new, lost in list.replacements.lost_by_new {
     answer(seen, new) == answer(approved.before, new)
       or (answer(seen, new) is not none and answer(seen, new) == answer(approved.before, lost))
   }
@@ -310,7 +313,7 @@ pub proof fn a_replacement_hands_over(
   no_room: [Tag],
 ) {
   require not list.is_refused(before), is_updated(before, list, after, no_room)
-  claim every new, lost in list.replacements {
+  claim every new, lost in list.replacements.lost_by_new {
     if no_room.has(new) {
       answer(after, new) is none
         and answer(after, lost) is not none
@@ -323,7 +326,9 @@ pub proof fn a_replacement_hands_over(
   }
 
   claim every tag: Tag {
-    list.changes.has(tag) or list.replacements.has(tag) or answer(after, tag) == answer(before, tag)
+    list.changes.has(tag)
+      or list.replacements.has_new(tag)
+      or answer(after, tag) == answer(before, tag)
   }
 }
 

@@ -68,7 +68,7 @@ fn random_list(edit rng: random.Rng, slots: Slots, has_replacements: Bool) -> Ch
   for tag, change in asked {
     new = random_tag(edit rng, slots)
     is_free =
-      door.find(slots, new) is none and not asked.has(new) and not list.replacements.has(new)
+      door.find(slots, new) is none and not asked.has(new) and not list.replacements.has_new(new)
     if has_replacements and is_free and door.find(slots, tag) is not none {
       list.add_replacement(tag, new)
     } else {
