@@ -5,7 +5,7 @@ import io
 import ./change_list { ChangeList }
 import ./changes
 import ./command_line { Command, Options, Update }
-import ./door { Tag }
+import ./door
 import ./layout
 import ./lines
 import ./list_file
@@ -87,6 +87,7 @@ claim before io.save_new(_, _, wait) { wait < forever }
 table Exit  | code: u8 {
   done      | 0
   left_out  | 1
+  not_found | 1
   refused   | 2
   cut_short | 3
 }
@@ -118,24 +119,7 @@ spec fn is_asked_by(command: Command, path: Path, request: Request) -> Bool {
 // Whether the exit code and standard error name the tags that didn't fit, and no others.
 spec fn is_reported(outcome: update.Outcome, exit: Exit) -> Bool {
   exit == (if outcome.no_room.is_empty() { Exit.done } else { :left_out })
-    and (every tag in outcome.no_room {
-      any report_no_room(named) returned _ { named == tag }
-    })
-    and every report_no_room(named) returned _ { outcome.no_room.has(named) }
-}
-
-fn report_no_room(tag: Tag) {
-  claim Log.line called
-
-  Log.line("doortable: {tag_text(tag)} won't fit")
-}
-
-// The table has changed by now, and the exit code has to say so. If Console.print lost its output,
-// the program would exit with another.
-fn report_finished(outcome: update.Outcome) {
-  io.write_stdout(report.summary(outcome.plan).join("\n") + "\n") catch e {
-    Log.line("doortable: the update is finished, but the summary was lost: {e}")
-  }
+    and report.has_named_no_room(outcome.no_room)
 }
 
 fn update_table(table: Path, request: Request, options: Update) -> Exit {
@@ -154,40 +138,6 @@ fn update_table(table: Path, request: Request, options: Update) -> Exit {
     update.perform(table, request, options.pause)
   }
 
-  if request is :list(asked) {
-    for tag, change in asked.changes {
-      // This is harmless in a second run, but a mistyped number would leave a lost tag working.
-      if change is :remove and door.find(outcome.plan.before, tag) is none {
-        Log.line("doortable: {tag_text(tag)} wasn't in the table")
-      }
-    }
-  }
-
-  for at, tag in outcome.no_room {
-    invariant every done in outcome.no_room[..at] {
-      any report_no_room(named) returned _ { named == done }
-    }
-
-    invariant every report_no_room(named) returned _ { outcome.no_room.has(named) }
-
-    report_no_room(tag)
-    if outcome.plan.replacements.lost_for(tag) is some(lost) {
-      Log.line("doortable: {tag_text(lost)} still works, since it wasn't replaced")
-    }
-  }
-
-  if options.dry_run {
-    details = match request {
-      :list(_) => report.writes(outcome.plan)
-      :register(_, _, _) => report.access_changes(outcome.plan)
-    }
-
-    for line in details { Console.print(line) }
-    for line in report.summary(outcome.plan) { Console.print(line) }
-  } else {
-    report_finished(outcome)
-  }
-
   if outcome.no_room.is_empty() { :done } else { :left_out }
 }
 
@@ -203,7 +153,7 @@ fn find(table: Path, text: Str) -> Exit {
   tag = notation.parse_tag(text) else fail NotATag { text }
   hours = door.find(table_file.read(table), tag) else {
     Log.line("doortable: {tag_text(tag)} isn't in the table")
-    return :left_out
+    return :not_found
   }
 
   Console.print(hours_text(hours))

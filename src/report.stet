@@ -1,9 +1,10 @@
-// What an update prints.
+// What an update prints once it has a plan, in the order that it comes. If it fails, main says why.
 import io
-import ./changes { Change }
+import ./changes { Change, Changes }
 import ./door { Hours, Record, Slots, Tag, answer }
 import ./notation { hours_text, tag_text }
 import ./plan { Plan }
+import ./update { Outcome, Request }
 
 fn stranded_line(record: Record) -> LogLine {
   "doortable: {tag_text(record.tag)} {hours_text(record.hours)} was stranded"
@@ -69,7 +70,7 @@ fn access_line(tag: Tag, change: Change, was: Hours?) -> Text {
 }
 
 // Who gains and loses access, in order of tag number.
-pub fn access_changes(plan: Plan) -> List<Text> {
+fn access_changes(plan: Plan) -> List<Text> {
   claim result.size == plan.changes.size
   claim every tag, change in plan.changes {
     result.has(access_line(tag, change, answer(plan.before, tag)))
@@ -98,8 +99,49 @@ pub fn announce(plan: Plan) {
   }
 }
 
+// This is harmless in a second run, but a mistyped number would leave a lost tag working.
+fn name_missing(before: Slots, asked: Changes) {
+  for tag, change in asked {
+    if change is :remove and door.find(before, tag) is none {
+      Log.line("doortable: {tag_text(tag)} wasn't in the table")
+    }
+  }
+}
+
+fn name_no_room(tag: Tag) {
+  claim Log.line called
+
+  Log.line("doortable: {tag_text(tag)} won't fit")
+}
+
+// Whether these tags have been named as not fitting, and no others.
+pub spec fn has_named_no_room(no_room: [Tag]) -> Bool {
+  (every tag in no_room {
+    any name_no_room(named) returned _ { named == tag }
+  }) and every name_no_room(named) returned _ { no_room.has(named) }
+}
+
+// Warns of each change that was asked for, and had nothing to remove or no room.
+fn name_unmade(request: Request, outcome: Outcome) {
+  claim has_named_no_room(outcome.no_room)
+
+  if request is :list(list) { name_missing(outcome.plan.before, list.changes) }
+  for at, tag in outcome.no_room {
+    invariant every done in outcome.no_room[..at] {
+      any name_no_room(named) returned _ { named == done }
+    }
+
+    invariant every name_no_room(named) returned _ { outcome.no_room.has(named) }
+
+    name_no_room(tag)
+    if outcome.plan.replacements.lost_for(tag) is some(lost) {
+      Log.line("doortable: {tag_text(lost)} still works, since it wasn't replaced")
+    }
+  }
+}
+
 // Every write, round by round.
-pub fn writes(plan: Plan) -> List<Text> {
+fn writes(plan: Plan) -> List<Text> {
   var lines = List<Text>()
   for index, round in plan.rounds {
     lines.push("round {index + 1}")
@@ -114,7 +156,7 @@ pub fn writes(plan: Plan) -> List<Text> {
   lines
 }
 
-pub fn summary(plan: Plan) -> List<Text> {
+fn summary(plan: Plan) -> List<Text> {
   added = plan.changes.count((_, change) => change is :add(_))
   changed = plan.changes.count((_, change) => change is :change(_))
   removed = plan.changes.count((_, change) => change is :remove)
@@ -126,4 +168,24 @@ pub fn summary(plan: Plan) -> List<Text> {
     "longest scan: {longest}, was {door.longest_scan(plan.before).with_commas()}",
     "{write_count} in {plan.rounds.size.with_noun("round", "rounds")}",
   ]
+}
+
+pub fn conclude_dry_run(request: Request, outcome: Outcome) {
+  name_unmade(request, outcome)
+  details = match request {
+    :list(_) => writes(outcome.plan)
+    :register(_, _, _) => access_changes(outcome.plan)
+  }
+
+  for line in details { Console.print(line) }
+  for line in summary(outcome.plan) { Console.print(line) }
+}
+
+// The table has changed by now, and the exit code has to say so. If Console.print lost its output,
+// the program would exit with another.
+pub fn conclude_update(request: Request, outcome: Outcome) {
+  name_unmade(request, outcome)
+  io.write_stdout(summary(outcome.plan).join("\n") + "\n") catch e {
+    Log.line("doortable: the update is finished, but the summary was lost: {e}")
+  }
 }

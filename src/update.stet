@@ -219,6 +219,7 @@ pub fn preview(path: Path, request: Request) -> Outcome {
   outcome = prepare_request(slots, request)
   report.name_stranded(outcome.plan.before)
   report.name_working(outcome.plan)
+  report.conclude_dry_run(request, outcome)
   outcome
 }
 
@@ -268,6 +269,7 @@ pub fn perform(path: Path, request: Request, pause: Duration) -> Outcome {
   report.name_working(outcome.plan)
   if request is :register(_, _, _) { report.announce(outcome.plan) }
   editor.carry_out(outcome.plan, pause)
+  report.conclude_update(request, outcome)
   outcome
 }
 
