@@ -103,10 +103,10 @@ spec fn is_asked_by(command: Command, path: Path, request: Request) -> Bool {
         source == file.path() and identical(listed, asked)
       }
     :reconcile(table, file, options) => path == table.path()
-      and request is :register(given, max_removals, _)
+      and request is :register(given, max_removals)
       and max_removals == options.max_removals.count
-      and any register_file.read(source) returned reading {
-        source == file.path() and identical(reading.register, given)
+      and any register_file.read(source) returned read {
+        source == file.path() and identical(read, given)
       }
     :tidy(table, _) => path == table.path()
       and request is :list(asked)
@@ -170,8 +170,7 @@ fn run(command: Command) -> Exit {
       update_table(table.path(), :list(list_file.read(file.path())), options)
     :reconcile(table, file, options) => {
       // The register comes before the lock, since a `show` of this table may be writing it.
-      reading = register_file.read(file.path())
-      request = Request.register(reading.register, options.max_removals.count, reading.source)
+      request = Request.register(register_file.read(file.path()), options.max_removals.count)
       update_table(table.path(), request, Update { dry_run: options.dry_run, pause: options.pause })
     }
     :tidy(table, options) => update_table(table.path(), :list(ChangeList.new()), options)

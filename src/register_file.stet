@@ -4,11 +4,14 @@ import ./lines { BadLine, Mistake, bad_hours, parse_tag, repeated, unfinished_li
 import ./notation
 import ./register { Register }
 
-// What an ordinary file held when the register was read from it.
-pub type Source { path: Path, bytes: List<u8> }
+// A register, and where it came from.
+pub type RegisterFile {
+  pub readonly register: Register,
+  source: Source?,  // Standard input and pipes have none, since they can't be read again.
+}
 
-// Standard input and pipes have no source, since they can't be read again.
-pub data Reading { register: Register, source: Source? }
+// What an ordinary file held when the register was read from it.
+type Source { path: Path, bytes: List<u8> }
 
 pub data Outdated {}
 
@@ -23,7 +26,7 @@ const cut_off = Mistake {
 }
 
 // Reads standard input if there's no path.
-pub fn read(path: Path?) -> Reading {
+pub fn read(path: Path?) -> RegisterFile {
   // No register is taken from a file that stops before its `end`, or partway through a line.
   claim if succeeds {
     io.Reader.read_all.calls.size == 1
@@ -33,18 +36,19 @@ pub fn read(path: Path?) -> Reading {
   reader = io.reader_or_stdin(path)
   is_ordinary = reader.size() is not none
   bytes = reader.read_all()
-  Reading {
+  RegisterFile {
     register: parse(bytes),
     source: if path is some(named) and is_ordinary { Source { path: named, bytes } } else { none },
   }
 }
 
-// Fails unless the name still holds the same bytes.
-pub fn Source.check(self) {
+// Fails if the register came from an ordinary file, whose name no longer holds the same bytes.
+pub fn RegisterFile.check_unchanged(self) {
+  source = @source else return
   is_same = {
     // The size comes first, since a pipe may have taken the name, and reading it would wait.
-    reader = io.reader(@path)
-    reader.size() == @bytes.size and reader.read_all() == @bytes
+    reader = io.reader(source.path)
+    reader.size() == source.bytes.size and reader.read_all() == source.bytes
   } catch _ {
     false
   }

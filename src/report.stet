@@ -174,7 +174,7 @@ pub fn conclude_dry_run(request: Request, outcome: Outcome) {
   name_unmade(request, outcome)
   details = match request {
     :list(_) => writes(outcome.plan)
-    :register(_, _, _) => access_changes(outcome.plan)
+    :register(_, _) => access_changes(outcome.plan)
   }
 
   for line in details { Console.print(line) }

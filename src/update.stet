@@ -7,14 +7,14 @@ import ./on_disk
 import ./plan { Plan }
 import ./planner
 import ./register { Register }
-import ./register_file { Source }
+import ./register_file { RegisterFile }
 import ./report
 import ./safety { answers_old_or_new, finds_lost_or_new, wanted }
 import ./table_file { was_read }
 import ./admission
 
 // A request only becomes changes once the table has been read, under its lock.
-pub type Request = list(ChangeList) | register(Register, max_removals: Int, source: Source?)
+pub type Request = list(ChangeList) | register(RegisterFile, max_removals: Int)
 
 pub data Outcome { plan: Plan, no_room: List<Tag> }
 
@@ -112,14 +112,23 @@ fn prepare(slots: Slots, asked: Changes, replacements: Replacements) -> Outcome 
   Outcome { plan: approved, no_room: admitted.no_room }
 }
 
-// Whether the plan makes only changes that were asked for, and no more removals than are allowed.
+// Whether the list isn't refused, and the plan makes only changes that it asks for.
+spec fn list_allows(list: ChangeList, approved: Plan) -> Bool {
+  not list.is_refused(approved.before)
+    and identical(approved.replacements, list.replacements)
+    and every tag, change in approved.changes { list.asks(approved.before, tag) == change }
+}
+
+// The same for a register, which is refused if it has more removals than are allowed.
+spec fn register_allows(listed: Register, max_removals: Int, approved: Plan) -> Bool {
+  not listed.is_refused(approved.before, max_removals)
+    and every tag, change in approved.changes { listed.hours.get(tag) == change.hours() }
+}
+
 spec fn keeps_to(approved: Plan, request: Request) -> Bool {
   match request {
-    :list(list) => not list.is_refused(approved.before)
-      and identical(approved.replacements, list.replacements)
-      and every tag, change in approved.changes { list.asks(approved.before, tag) == change }
-    :register(listed, max_removals, _) => not listed.is_refused(approved.before, max_removals)
-      and every tag, change in approved.changes { listed.hours.get(tag) == change.hours() }
+    :list(list) => list_allows(list, approved)
+    :register(file, max_removals) => register_allows(file.register, max_removals, approved)
   }
 }
 
@@ -127,8 +136,8 @@ spec fn keeps_to(approved: Plan, request: Request) -> Bool {
 pub spec fn is_for(outcome: Outcome, path: Path, request: Request) -> Bool {
   was_read(path, outcome.plan.before) and keeps_to(outcome.plan, request) and match request {
     :list(list) => is_updated(outcome.plan.before, list, outcome.plan.after, outcome.no_room)
-    :register(listed, _, _) =>
-      is_reconciled(outcome.plan.before, listed, outcome.plan.after, outcome.no_room)
+    :register(file, _) =>
+      is_reconciled(outcome.plan.before, file.register, outcome.plan.after, outcome.no_room)
   }
 }
 
@@ -136,7 +145,7 @@ fn prepare_list(slots: Slots, list: ChangeList) -> Outcome {
   claim fails == list.is_refused(slots)
   claim if succeeds { result.plan.before == slots }
   claim if succeeds { is_updated(slots, list, result.plan.after, result.no_room) }
-  claim if succeeds { keeps_to(result.plan, :list(list)) }
+  claim if succeeds { list_allows(list, result.plan) }
 
   // No addition or replacement ends up in the two reserved slots.
   claim if succeeds and (any _, change in result.plan.changes { change is :add(_) }) {
@@ -192,24 +201,24 @@ fn prepare_register(slots: Slots, listed: Register, max_removals: Int) -> Outcom
 fn prepare_request(slots: Slots, request: Request) -> Outcome {
   claim fails == match request {
     :list(list) => list.is_refused(slots)
-    :register(listed, max_removals, _) => listed.is_refused(slots, max_removals)
+    :register(file, max_removals) => file.register.is_refused(slots, max_removals)
   }
 
   match request {
     :list(list) => prepare_list(slots, list)
-    :register(listed, max_removals, _) => prepare_register(slots, listed, max_removals)
+    :register(file, max_removals) => prepare_register(slots, file.register, max_removals)
   }
 }
 
 // Runs don't get the table in order, so a newer register may have been carried out during the wait.
 fn check_source(request: Request) {
-  if request is :register(_, _, some(source)) { source.check() }
+  if request is :register(file, _) { file.check_unchanged() }
 }
 
 // Only needs permission to read the table.
 pub fn preview(path: Path, request: Request) -> Outcome {
   claim never uses table_file.Editor.carry_out
-  claim never uses files except [table_file.read, Source.check]
+  claim never uses files except [table_file.read, RegisterFile.check_unchanged]
   claim if succeeds { is_for(result, path, request) }
   claim if succeeds { report.has_named_stranded(result.plan.before) }
   claim if succeeds { report.has_named_working(result.plan) }
@@ -224,7 +233,11 @@ pub fn preview(path: Path, request: Request) -> Outcome {
 }
 
 pub fn perform(path: Path, request: Request, pause: Duration) -> Outcome {
-  claim never uses files except [table_file.open_to_edit, Source.check, table_file.Editor.carry_out]
+  claim never uses files except [
+    table_file.open_to_edit,
+    RegisterFile.check_unchanged,
+    table_file.Editor.carry_out,
+  ]
 
   // A plan is only carried out on the bytes that it's safe for, and with the whole pause.
   claim before table_file.Editor.carry_out(editor, approved, wait) {
@@ -267,7 +280,7 @@ pub fn perform(path: Path, request: Request, pause: Duration) -> Outcome {
   outcome = prepare_request(editor.slots, request)
   report.name_stranded(outcome.plan.before)
   report.name_working(outcome.plan)
-  if request is :register(_, _, _) { report.announce(outcome.plan) }
+  if request is :register(_, _) { report.announce(outcome.plan) }
   editor.carry_out(outcome.plan, pause)
   report.conclude_update(request, outcome)
   outcome
@@ -276,7 +289,7 @@ pub fn perform(path: Path, request: Request, pause: Duration) -> Outcome {
 // Wherever an update was cut short, the same list isn't refused the next time, and a lost tag's
 // hours are still there to hand over.
 pub proof fn a_second_run_is_not_refused(approved: Plan, list: ChangeList, seen: Slots) {
-  require keeps_to(approved, :list(list))
+  require list_allows(list, approved)
   require answers_old_or_new(approved.before, approved.changes, seen)
   require finds_lost_or_new(seen, approved.replacements)
   claim not list.is_refused(seen)
@@ -340,10 +353,9 @@ pub proof fn a_reconcile_can_be_cut_short(
   approved: Plan,
   listed: Register,
   max_removals: Int,
-  source: Source?,
   seen: Slots,
 ) {
-  require keeps_to(approved, :register(listed, max_removals, source))
+  require register_allows(listed, max_removals, approved)
   require answers_old_or_new(approved.before, approved.changes, seen)
   claim every tag, _ in listed.hours {
     answer(approved.before, tag) is none or answer(seen, tag) is not none
