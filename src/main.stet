@@ -21,6 +21,7 @@ claim never uses files except [
   files.read,
   table_file.create,
   table_file.read,
+  table_file.read_for_dry_run,
   table_file.open_to_edit,
   table_file.Editor.carry_out,
 ]

@@ -54,16 +54,33 @@ fn read_slots(file: io.File) -> Slots {
 // The file has no name, so no update of it could be synced.
 pub data Nameless {}
 
+// An update and its dry run both refuse a file that `show` and `find` would still read.
+fn read_slots_to_update(file: io.File) -> Slots {
+  if is_nameless(file) { fail Nameless {} }
+  read_slots(file)
+}
+
 // Waits for any update to end, so as not to mix slots from before and after it.
-pub fn read(path: Path, needs_name: Bool = false) -> Slots {
+fn open_to_read(path: Path) -> io.File {
+  file = io.open(path)
+  take_turn(wait => file.lock(wait, shared: true))
+  file
+}
+
+pub fn read(path: Path) -> Slots {
   claim never uses files except [files.read, io.File.lock]
   claim before io.File.read_all(_, _) { io.File.lock returned _ }
   claim if succeeds { was_read(path, result) }
 
-  file = io.open(path)
-  take_turn(wait => file.lock(wait, shared: true))
-  if needs_name and is_nameless(file) { fail Nameless {} }
-  read_slots(file)
+  read_slots(open_to_read(path))
+}
+
+pub fn read_for_dry_run(path: Path) -> Slots {
+  claim never uses files except [files.read, io.File.lock]
+  claim before io.File.read_all(_, _) { io.File.lock returned _ }
+  claim if succeeds { was_read(path, result) }
+
+  read_slots_to_update(open_to_read(path))
 }
 
 // A table that no other run can read or write until this is dropped.
@@ -81,8 +98,7 @@ pub fn open_to_edit(path: Path) -> Editor {
 
   file = io.open_to_write(path, create: false)
   take_turn(wait => file.lock(wait))
-  if is_nameless(file) { fail Nameless {} }
-  slots = read_slots(file)
+  slots = read_slots_to_update(file)
   Editor { file, slots }
 }
 

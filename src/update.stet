@@ -210,24 +210,26 @@ fn prepare_request(slots: Slots, request: Request) -> Outcome {
   }
 }
 
-// Runs don't get the table in order, so a newer register may have been carried out during the wait.
-fn check_source(request: Request) {
+// What a dry run and a real one both do once they've read the table.
+fn begin(slots: Slots, request: Request) -> Outcome {
+  // Runs don't get the table in order, so a newer register may have been carried out during the
+  // wait.
   if request is :register(file, _) { file.check_unchanged() }
+  outcome = prepare_request(slots, request)
+  report.name_stranded(outcome.plan.before)
+  report.name_working(outcome.plan)
+  outcome
 }
 
 // Only needs permission to read the table.
 pub fn preview(path: Path, request: Request) -> Outcome {
   claim never uses table_file.Editor.carry_out
-  claim never uses files except [table_file.read, RegisterFile.check_unchanged]
+  claim never uses files except [table_file.read_for_dry_run, RegisterFile.check_unchanged]
   claim if succeeds { is_for(result, path, request) }
   claim if succeeds { report.has_named_stranded(result.plan.before) }
   claim if succeeds { report.has_named_working(result.plan) }
 
-  slots = table_file.read(path, needs_name: true)
-  check_source(request)
-  outcome = prepare_request(slots, request)
-  report.name_stranded(outcome.plan.before)
-  report.name_working(outcome.plan)
+  outcome = begin(table_file.read_for_dry_run(path), request)
   report.conclude_dry_run(request, outcome)
   outcome
 }
@@ -276,10 +278,7 @@ pub fn perform(path: Path, request: Request, pause: Duration) -> Outcome {
   claim fails table_file.CutShort or succeeds or report.access_changes never called
 
   editor = table_file.open_to_edit(path)
-  check_source(request)
-  outcome = prepare_request(editor.slots, request)
-  report.name_stranded(outcome.plan.before)
-  report.name_working(outcome.plan)
+  outcome = begin(editor.slots, request)
   if request is :register(_, _) { report.announce(outcome.plan) }
   editor.carry_out(outcome.plan, pause)
   report.conclude_update(request, outcome)
