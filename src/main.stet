@@ -47,7 +47,7 @@ claim before update.preview(table, request) {
 claim never uses table_file.Editor.carry_out except [update.perform]
 
 // Nothing is planned from a register's file unless its name gave the same bytes under the lock.
-claim before update.prepare_request(_, request) {
+claim before update.prepare(_, request) {
   request is :list(_) or every io.reader_or_stdin(source) returned reader {
     if source is some(path) and reader.size() is not none {
       every io.Reader.read_all(_, _) returned bytes { was_read_under_lock(path, bytes) }
@@ -64,7 +64,7 @@ spec fn was_read_under_lock(path: Path, bytes: [u8]) -> Bool {
 }
 
 // Nothing is planned for a file that had no name once it was locked, since no run could finish.
-claim before update.prepare_request(_, _) {
+claim before update.prepare(_, _) {
   io.File.lock returned _ and after io.File.lock(locked, _, _) returned _ {
     any file_details.metadata_of<io.File>(file) returned metadata {
       file.name == locked.name and metadata.links != 0

@@ -19,7 +19,7 @@ pub type Request = list(ChangeList) | register(RegisterFile, max_removals: Int)
 pub data Outcome { plan: Plan, no_room: List<Tag> }
 
 // Whether `after` is what an update should make of `before`, if it names `no_room` as not fitting.
-pub spec fn is_right(before: Slots, asked: Changes, after: Slots, no_room: [Tag]) -> Bool {
+pub spec fn matches_changes(before: Slots, asked: Changes, after: Slots, no_room: [Tag]) -> Bool {
   (every tag: Tag {
     answer(after, tag)
       == if no_room.has(tag) { answer(before, tag) } else { wanted(before, asked, tag) }
@@ -35,7 +35,7 @@ pub spec fn is_right(before: Slots, asked: Changes, after: Slots, no_room: [Tag]
 
 // The same for a list. A lost tag stays if its replacement is in `no_room`, and that only happens
 // in a table that has no room for new hours.
-pub spec fn is_updated(before: Slots, list: ChangeList, after: Slots, no_room: [Tag]) -> Bool {
+pub spec fn matches_list(before: Slots, list: ChangeList, after: Slots, no_room: [Tag]) -> Bool {
   (every tag: Tag {
     is_left = no_room.has(tag) or any new in no_room { list.replacements.lost_for(new) == tag }
     answer(after, tag) == match list.asks(before, tag) {
@@ -57,7 +57,12 @@ pub spec fn is_updated(before: Slots, list: ChangeList, after: Slots, no_room: [
 
 // Whether the door finds just the register's tags and hours in `after`, but for the tags in
 // `no_room`. Those are left as they were, in a table that has no room for what they need.
-pub spec fn is_reconciled(before: Slots, listed: Register, after: Slots, no_room: [Tag]) -> Bool {
+pub spec fn matches_register(
+  before: Slots,
+  listed: Register,
+  after: Slots,
+  no_room: [Tag],
+) -> Bool {
   (every tag: Tag {
     answer(after, tag) == if no_room.has(tag) { answer(before, tag) } else { listed.hours.get(tag) }
   })
@@ -69,18 +74,12 @@ pub spec fn is_reconciled(before: Slots, listed: Register, after: Slots, no_room
     }
 }
 
-fn prepare(slots: Slots, asked: Changes, replacements: Replacements) -> Outcome {
+fn plan_changes(slots: Slots, asked: Changes, replacements: Replacements) -> Outcome {
   claim fails == admission.has_conflict(slots, asked)
   claim if succeeds { result.plan.before == slots }
   claim if succeeds { identical(result.plan.replacements, replacements) }
-  claim if succeeds { is_right(slots, asked, result.plan.after, result.no_room) }
-
-  // Every change is made or reported, and a removal is always made.
   claim if succeeds {
-    every tag, change in asked {
-      door.answer(result.plan.after, tag) == change.hours()
-        or (result.no_room.has(tag) and change is not :remove)
-    }
+    matches_changes(slots, asked, result.plan.after, result.no_room)
   }
 
   // No other tag is affected.
@@ -125,26 +124,26 @@ spec fn register_allows(listed: Register, max_removals: Int, approved: Plan) -> 
     and every tag, change in approved.changes { listed.hours.get(tag) == change.hours() }
 }
 
-spec fn keeps_to(approved: Plan, request: Request) -> Bool {
-  match request {
+spec fn Request.allows(self, approved: Plan) -> Bool {
+  match self {
     :list(list) => list_allows(list, approved)
     :register(file, max_removals) => register_allows(file.register, max_removals, approved)
   }
 }
 
-// Whether this is the right outcome for the table that was read.
-pub spec fn is_for(outcome: Outcome, path: Path, request: Request) -> Bool {
-  was_read(path, outcome.plan.before) and keeps_to(outcome.plan, request) and match request {
-    :list(list) => is_updated(outcome.plan.before, list, outcome.plan.after, outcome.no_room)
+// Whether the plan is allowed, and also does all that was asked but for the tags that don't fit.
+pub spec fn Request.is_met_by(self, outcome: Outcome) -> Bool {
+  @allows(outcome.plan) and match self {
+    :list(list) => matches_list(outcome.plan.before, list, outcome.plan.after, outcome.no_room)
     :register(file, _) =>
-      is_reconciled(outcome.plan.before, file.register, outcome.plan.after, outcome.no_room)
+      matches_register(outcome.plan.before, file.register, outcome.plan.after, outcome.no_room)
   }
 }
 
-fn prepare_list(slots: Slots, list: ChangeList) -> Outcome {
+fn plan_list(slots: Slots, list: ChangeList) -> Outcome {
   claim fails == list.is_refused(slots)
   claim if succeeds { result.plan.before == slots }
-  claim if succeeds { is_updated(slots, list, result.plan.after, result.no_room) }
+  claim if succeeds { matches_list(slots, list, result.plan.after, result.no_room) }
   claim if succeeds { list_allows(list, result.plan) }
 
   // No addition or replacement ends up in the two reserved slots.
@@ -153,10 +152,10 @@ fn prepare_list(slots: Slots, list: ChangeList) -> Outcome {
   }
 
   // This saves a pass over the table, and a copy of the changes.
-  if list.replacements.is_empty() { return prepare(slots, list.changes, list.replacements) }
+  if list.replacements.is_empty() { return plan_changes(slots, list.changes, list.replacements) }
 
   needed = list.changes_for(slots)
-  outcome = prepare(slots, needed, list.replacements)
+  outcome = plan_changes(slots, needed, list.replacements)
 
   // Either every missing new tag fits, or the table is overfilled and none does.
   spec is_overfilled = admission.room_to_add(slots, needed) < 0
@@ -184,29 +183,19 @@ fn prepare_list(slots: Slots, list: ChangeList) -> Outcome {
   outcome
 }
 
-fn prepare_register(slots: Slots, listed: Register, max_removals: Int) -> Outcome {
-  claim fails == listed.is_refused(slots, max_removals)
-  claim if succeeds { result.plan.before == slots }
-  claim if succeeds {
-    is_reconciled(slots, listed, result.plan.after, result.no_room)
-  }
-
-  claim if succeeds {
-    every tag, change in result.plan.changes { listed.hours.get(tag) == change.hours() }
-  }
-
-  prepare(slots, listed.changes_for(slots, max_removals), no_replacements)
-}
-
-fn prepare_request(slots: Slots, request: Request) -> Outcome {
+// Works out the approved plan for a request, and the tags that won't fit.
+fn prepare(slots: Slots, request: Request) -> Outcome {
   claim fails == match request {
     :list(list) => list.is_refused(slots)
     :register(file, max_removals) => file.register.is_refused(slots, max_removals)
   }
 
+  claim if succeeds { result.plan.before == slots and request.is_met_by(result) }
+
   match request {
-    :list(list) => prepare_list(slots, list)
-    :register(file, max_removals) => prepare_register(slots, file.register, max_removals)
+    :list(list) => plan_list(slots, list)
+    :register(file, max_removals) =>
+      plan_changes(slots, file.register.changes_for(slots, max_removals), no_replacements)
   }
 }
 
@@ -215,7 +204,7 @@ fn begin(slots: Slots, request: Request) -> Outcome {
   // Runs don't get the table in order, so a newer register may have been carried out during the
   // wait.
   if request is :register(file, _) { file.check_unchanged() }
-  outcome = prepare_request(slots, request)
+  outcome = prepare(slots, request)
   report.name_stranded(outcome.plan.before)
   report.name_working(outcome.plan)
   outcome
@@ -225,7 +214,10 @@ fn begin(slots: Slots, request: Request) -> Outcome {
 pub fn preview(path: Path, request: Request) -> Outcome {
   claim never uses table_file.Editor.carry_out
   claim never uses files except [table_file.read_for_dry_run, RegisterFile.check_unchanged]
-  claim if succeeds { is_for(result, path, request) }
+  claim if succeeds {
+    was_read(path, result.plan.before) and request.is_met_by(result)
+  }
+
   claim if succeeds { report.has_named_stranded(result.plan.before) }
   claim if succeeds { report.has_named_working(result.plan) }
 
@@ -247,7 +239,7 @@ pub fn perform(path: Path, request: Request, pause: Duration) -> Outcome {
       and wait == pause
       and was_read(path, approved.before)
       and (every io.File.read_all(_, _) returned bytes { on_disk.is_safe_for(approved, bytes) })
-      and keeps_to(approved, request)
+      and request.allows(approved)
   }
 
   // No stranded tag is wiped before it has been named.
@@ -266,9 +258,11 @@ pub fn perform(path: Path, request: Request, pause: Duration) -> Outcome {
   // The outcome is that of the one plan that was carried out, to its end.
   claim table_file.Editor.carry_out.calls.size <= 1
   claim if succeeds {
-    is_for(result, path, request) and any table_file.Editor.carry_out(_, approved, _) returned _ {
-      identical(approved, result.plan)
-    }
+    was_read(path, result.plan.before)
+      and request.is_met_by(result)
+      and any table_file.Editor.carry_out(_, approved, _) returned _ {
+        identical(approved, result.plan)
+      }
   }
 
   // Any other failure comes before the first write, and before any tag is named.
@@ -326,7 +320,7 @@ pub proof fn a_replacement_hands_over(
   after: Slots,
   no_room: [Tag],
 ) {
-  require not list.is_refused(before), is_updated(before, list, after, no_room)
+  require not list.is_refused(before), matches_list(before, list, after, no_room)
   claim every new, lost in list.replacements.lost_by_new {
     if no_room.has(new) {
       answer(after, new) is none

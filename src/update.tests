@@ -85,18 +85,18 @@ test "however often an update is cut short, it ends as if it never had been" (se
   var slots: Slots = List.filled(3 + rng.below(14), door.blank)
   for _ in 0..8 {
     asked = random_list(edit rng, slots, has_replacements)
-    whole = prepare_list(slots, asked)
+    whole = plan_list(slots, asked)
 
     var latest = copy whole
     for _ in 0..3 {
-      latest = prepare_list(cut_short(edit rng, latest.plan), asked)
+      latest = plan_list(cut_short(edit rng, latest.plan), asked)
       expect_no_torn_slot_is_active(latest.plan)
       expect latest.no_room == whole.no_room
       expect sorted_records(latest.plan.after) == sorted_records(whole.plan.after)
     }
 
     slots = latest.plan.after
-    expect prepare_list(slots, asked).plan.rounds.is_empty()
+    expect plan_list(slots, asked).plan.rounds.is_empty()
   }
 }
 
@@ -110,11 +110,11 @@ test "a tag can be replaced in every table of four slots, however it was left" {
     slots: Slots = List.filled_by(4, at => kinds[layout / kinds.size.pow(at) % kinds.size])
     (was, had) = (door.find(slots, lost), door.find(slots, new))
     if (was is none) == (had is none) and (was is none or was != had) {
-      expect prepare_list(slots, list) fails _
+      expect plan_list(slots, list) fails _
       continue
     }
 
-    outcome = prepare_list(slots, list)
+    outcome = plan_list(slots, list)
     found = (door.find(outcome.plan.after, lost), door.find(outcome.plan.after, new))
     if had is none and door.records(slots).size > 2 {
       expect outcome.no_room == [new] and found == (was, none)
