@@ -10,11 +10,13 @@ import ./layout
 import ./lines
 import ./list_file
 import ./notation { hours_text, tag_text }
+import ./preparation
 import ./register
 import ./register_file
 import ./report
+import ./request { Outcome, Request }
 import ./table_file
-import ./update { Request }
+import ./update
 
 // A table that exists is only ever changed by an approved plan, in place.
 claim never uses files except [
@@ -47,7 +49,7 @@ claim before update.preview(table, request) {
 claim never uses table_file.Editor.carry_out except [update.perform]
 
 // Nothing is planned from a register's file unless its name gave the same bytes under the lock.
-claim before update.prepare(_, request) {
+claim before preparation.prepare(_, request) {
   request is :list(_) or every io.reader_or_stdin(source) returned reader {
     if source is some(path) and reader.size() is not none {
       every io.Reader.read_all(_, _) returned bytes { was_read_under_lock(path, bytes) }
@@ -64,7 +66,7 @@ spec fn was_read_under_lock(path: Path, bytes: [u8]) -> Bool {
 }
 
 // Nothing is planned for a file that had no name once it was locked, since no run could finish.
-claim before update.prepare(_, _) {
+claim before preparation.prepare(_, _) {
   io.File.lock returned _ and after io.File.lock(locked, _, _) returned _ {
     any file_details.metadata_of<io.File>(file) returned metadata {
       file.name == locked.name and metadata.links != 0
@@ -118,7 +120,7 @@ spec fn is_asked_by(command: Command, path: Path, request: Request) -> Bool {
 }
 
 // Whether the exit code and standard error name the tags that didn't fit, and no others.
-spec fn is_reported(outcome: update.Outcome, exit: Exit) -> Bool {
+spec fn is_reported(outcome: Outcome, exit: Exit) -> Bool {
   exit == (if outcome.no_room.is_empty() { Exit.done } else { :left_out })
     and report.has_named_no_room(outcome.no_room)
 }

@@ -4,7 +4,7 @@ import ./changes { Change, Changes }
 import ./door { Hours, Record, Slots, Tag, answer }
 import ./notation { hours_text, tag_text }
 import ./plan { Plan }
-import ./update { Outcome, Request }
+import ./request { Outcome, Request }
 
 fn stranded_line(record: Record) -> LogLine {
   "doortable: {tag_text(record.tag)} {hours_text(record.hours)} was stranded"

@@ -1,6 +1,7 @@
 import random
 import ./changes { Change }
 import ./door { Record }
+import ./plan { Plan }
 import ./rounds { Write }
 import ./samples { drawn, hours, listed }
 
