@@ -9,16 +9,18 @@ test parse_tag {
 }
 
 test parse_hours {
-  "07:00-22:30" => Hours { from: 420, until: 1350 }
-  "00:00-24:00" => Hours { from: 0, until: 1440 }
-  "22:00-06:00" => Hours { from: 1320, until: 360 }
-  "07:00-07:00" => none
-  "24:00-06:00" => none
-  "07:00-24:01" => none
-  "07:60-22:00" => none
-  "7:00-22:00"  => none
-  "+7:00-22:00" => none
-  "07:00"       => none
+  "07:00-22:30"  => Hours { from: 420, until: 1350 }
+  "00:00-24:00"  => Hours { from: 0, until: 1440 }
+  "22:00-06:00"  => Hours { from: 1320, until: 360 }
+  "07:00-07:00"  => none
+  "24:00-06:00"  => none
+  "07:00-24:01"  => none
+  "07:60-22:00"  => none
+  "7:00-22:00"   => none
+  "+7:00-22:00"  => none
+  "07:00"        => none
+  "007:00-22:00" => none
+  "25:00-06:00"  => none
 }
 
 test "a tag reads back" (tag: Tag) { expect parse_tag(tag_text(tag)) == tag }
@@ -37,4 +39,7 @@ test parse_stored_hours {
   "24:00-1092:16" => none
   "07:60-22:00"   => none
   "7:00-22:00"    => none
+  "007:00-22:00"  => none
+  "07:0-22:00"    => none
+  "07:000-22:00"  => none
 }
