@@ -1,7 +1,7 @@
 import ./change_list { same_tag }
 import ./door { Hours, Tag }
 import ./lines { bad_hours, bad_tag, other_break, repeated }
-import ./samples { hours }
+import ./samples { Ending, hours }
 
 test "reads each kind of change, and skips comments and blank lines" {
   text = "# March\r\nadd 0A 07:00-22:00  # Åsa\n\n change\tb 08:00-22:00\nremove c\n"
@@ -99,14 +99,6 @@ data Line {
 
 type Verb = add | change | remove
 type Minute = Int where 0 <= it < 24 * 60
-
-table Ending   | text: Str {
-  plain        | "\n"
-  windows      | "\r\n"
-  comment      | "# remove 1 # Åsa\n"
-  blank_lines  | " \n\n\t\n"
-  comment_line | "\n  # add 2 07:00-22:00\n"
-}
 
 fn Line.text(self) -> Text {
   clock = [@from, @until].map(time => "{(time / 60).zero_pad(2)}:{(time % 60).zero_pad(2)}")

@@ -2,7 +2,7 @@ import random
 import ./changes { Change, no_replacements }
 import ./door { Hours, Tag }
 import ./plan { Plan }
-import ./samples { asked, drawn, hours, replaced, tag, without_leftovers }
+import ./samples { asked, drawn, hours, replaced, tables_of_four, tag, without_leftovers }
 import ./admission
 
 fn planned(drawing: Str, drawn_changes: Str, drawn_replacements: Str = "") -> Plan {
@@ -102,10 +102,8 @@ fn change_for(slots: Slots, tag: Tag, goal: Hours?) -> Change {
 
 test "every table of four slots can be updated, however it was left" {
   set_time_limit(120s)
-  kinds = ["a3=1", "a3=2", "b3=1", "a0=1", "x", "."].map(word => drawn("{word} . . .")[0])
   tags = ["a3", "b3", "a0"].map(name => tag(name, 4))
-  for layout in 0..kinds.size.pow(4) {
-    slots: Slots = List.filled_by(4, at => kinds[layout / kinds.size.pow(at) % kinds.size])
+  for slots in tables_of_four() {
     for choices in 0..27 {
       var wanted = Map<Tag, Change>()
       for index, each_tag in tags {

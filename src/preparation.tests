@@ -3,7 +3,7 @@ import ./changes { Change }
 import ./door { Record }
 import ./plan { Plan }
 import ./rounds { Write }
-import ./samples { drawn, hours, listed }
+import ./samples { hours, listed, tables_of_four }
 
 fn random_tag(edit rng: random.Rng, slots: Slots) -> Tag {
   Tag { number: u64(rng.below(2 * slots.size) * 1_000_003) }
@@ -103,12 +103,10 @@ test "however often an update is cut short, it ends as if it never had been" (se
 
 test "a tag can be replaced in every table of four slots, however it was left" {
   set_time_limit(120s)
-  kinds = ["a3=1", "a3=2", "b3=1", "a0=1", "x", "."].map(word => drawn("{word} . . .")[0])
   pair = each("a3>b3", "b3>a3", "a3>a0", "a0>a3", "a3>a1")
   list = listed("", pair, 4)
   (lost, new) = (samples.tag(pair, 4), samples.tag(pair[3..], 4))
-  for layout in 0..kinds.size.pow(4) {
-    slots: Slots = List.filled_by(4, at => kinds[layout / kinds.size.pow(at) % kinds.size])
+  for slots in tables_of_four() {
     (was, had) = (door.find(slots, lost), door.find(slots, new))
     if (was is none) == (had is none) and (was is none or was != had) {
       expect plan_list(slots, list) fails _

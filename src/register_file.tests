@@ -1,6 +1,6 @@
 import ./door { Hours }
 import ./lines { bad_tag, other_break }
-import ./samples { hours }
+import ./samples { Ending, hours }
 
 fn entries(register: Register) -> List<(u64, Hours)> {
   register.hours.map((listed, span) => (listed.number, span))
@@ -45,14 +45,6 @@ test "nothing but comments may follow `end`" {
 
   expect parse("end\n# new\r1 07:00-22:00\n") fails BadLine { number: 2, mistake: other_break }
   expect parse("end  # new\r1 07:00-22:00\n") fails NoEnd { bad_line: some(_) }
-}
-
-table Ending   | text: Str {
-  plain        | "\n"
-  windows      | "\r\n"
-  comment      | " # end\n"
-  blank_lines  | " \n\n\t\n"
-  comment_line | "\n#end\n"
 }
 
 test "wherever a register is cut, it's refused or has all of its tags" (

@@ -1,4 +1,4 @@
-// Small tables for the tests, drawn as text.
+// Small tables and changes for the tests, drawn as text, and the ways to end a line.
 import ./change_list { ChangeList }
 import ./changes { Change, Changes, Replacements, no_replacements }
 import ./door { Hours, Record, Slot, Slots, Tag }
@@ -31,6 +31,17 @@ pub fn drawn(drawing: Str) -> Slots {
       record: Record { tag: tag(word, words.size), hours: hours(Int(word[3] - '0')) },
     }
   })
+}
+
+// Every table of four slots over six kinds of slot, which include two copies of one tag.
+pub fn tables_of_four() -> List<Slots> {
+  kinds = ["a3=1", "a3=2", "b3=1", "a0=1", "x", "."].map(word => drawn("{word} . . .")[0])
+  var tables = List<Slots>()
+  for number in 0..kinds.size.pow(4) {
+    tables.push(List.filled_by(4, at => kinds[number / kinds.size.pow(at) % kinds.size]))
+  }
+
+  tables
 }
 
 // Reads changes such as "+a0=7 ~b1=8 -c2", which add, change and remove a tag.
@@ -71,4 +82,15 @@ pub fn without_leftovers(slots: Slots) -> Slots {
   } else {
     Slot { ..door.blank, flag: slot.flag }
   })
+}
+
+// What may follow the words of a line in a list or a register. The comments look like lines.
+pub table Ending      | text: Str {
+  plain               | "\n"
+  windows             | "\r\n"
+  blank_lines         | " \n\n\t\n"
+  change_comment      | "# remove 1 # Åsa\n"
+  change_comment_line | "\n  # add 2 07:00-22:00\n"
+  end_comment         | " # end\n"
+  end_comment_line    | "\n#end\n"
 }
