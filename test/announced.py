@@ -4,10 +4,10 @@
 The table has to wait for the lines, since a kill would lose any that the program still held.
 """
 import os
-import select
 import subprocess
-import time
 from pathlib import Path
+
+from late_reader import read_late
 
 PROGRAM = os.environ["PROGRAM"]
 TABLE = Path("door.tab")
@@ -17,16 +17,11 @@ TAGS = range(1, 60_001)  # The program grows its pipe to 1 MiB, and these take t
 def reconcile_with_nobody(before, is_blocking, has_reader_left):
     """Returns the lines that were read, and standard error."""
     TABLE.write_bytes(before)
-    reader, writer = os.pipe()
-    os.set_blocking(writer, is_blocking)
     command = [PROGRAM, "reconcile", TABLE, "nobody", "--pause", "0s", "--max-removals", "60000"]
-    with subprocess.Popen(command, stdout=writer, stderr=subprocess.PIPE, text=True) as run:
-        os.close(writer)
-        with open(reader) as output:
-            select.select([output], [], [])
-            time.sleep(0.5)
-            assert TABLE.read_bytes() == before, "tags were removed before they were listed"
-            lines = [] if has_reader_left else output.readlines()
+    with read_late(command, "stdout", is_blocking, stderr=subprocess.PIPE) as (run, output):
+        assert TABLE.read_bytes() == before, "tags were removed before they were listed"
+        lines = [] if has_reader_left else output.readlines()
+        output.close()
         errors = run.stderr.read()
     assert run.returncode == 0, f"exit code {run.returncode}: {errors}"
     assert not any(TABLE.read_bytes()[16::16]), "the tags are still there"

@@ -4,11 +4,11 @@
 The table has to wait for them, since a kill would lose any that the program still held.
 """
 import os
-import select
 import struct
 import subprocess
-import time
 from pathlib import Path
+
+from late_reader import read_late
 
 PROGRAM = os.environ["PROGRAM"]
 TABLE = Path("door.tab")
@@ -31,16 +31,10 @@ def main():
     before, expected = damaged_table()
     for is_blocking in [True, False]:
         TABLE.write_bytes(before)
-        reader, writer = os.pipe()
-        os.set_blocking(writer, is_blocking)
         command = [PROGRAM, "tidy", TABLE, "--pause", "0s"]
-        with subprocess.Popen(command, stdout=subprocess.DEVNULL, stderr=writer) as tidy:
-            os.close(writer)
-            with open(reader) as errors:
-                select.select([errors], [], [])
-                time.sleep(0.5)
-                assert TABLE.read_bytes() == before, "tags were wiped before they were named"
-                assert errors.read() == expected, "the names are wrong"
+        with read_late(command, "stderr", is_blocking, stdout=subprocess.DEVNULL) as (tidy, errors):
+            assert TABLE.read_bytes() == before, "tags were wiped before they were named"
+            assert errors.read() == expected, "the names are wrong"
         assert tidy.returncode == 0
         assert not any(TABLE.read_bytes()[16::16]), "the stranded tags are still there"
 
