@@ -18,7 +18,7 @@ pub type ChangeList {
   }
 
 pub fn ChangeList.new() -> ChangeList {
-  claim result.changes.is_empty() and result.replacements.is_empty()
+  claim result.changes.is_empty() and result.replacements.lost_by_new.is_empty()
 
   ChangeList {}
 }
@@ -54,7 +54,7 @@ pub spec fn ChangeList.is_refused(self, slots: Slots) -> Bool {
 
 // The change that the list asks for a tag, given what the door finds in this table.
 pub spec fn ChangeList.asks(self, slots: Slots, tag: Tag) -> Change? {
-  if @replacements.lost_for(tag) is some(lost) and door.answer(slots, lost) is some(hours) {
+  if @replacements.lost_by_new.get(tag) is some(lost) and door.answer(slots, lost) is some(hours) {
     :add(hours)
   } else {
     @changes.get(tag)
@@ -75,7 +75,7 @@ pub fn ChangeList.changes_for(self, slots: Slots) -> Changes {
   // one that an overfilled table has to keep.
   claim if succeeds {
     every tag: Tag {
-      is_there = @replacements.has_new(tag) and door.answer(slots, tag) is not none
+      is_there = @replacements.lost_by_new.has(tag) and door.answer(slots, tag) is not none
       is_kept = @is_handed_over(slots, tag) and room_to_add(slots, result) < 0
       result.get(tag) == if is_there or is_kept { none } else { @asks(slots, tag) }
     }
@@ -84,15 +84,16 @@ pub fn ChangeList.changes_for(self, slots: Slots) -> Changes {
   // In any other table, the room lasts for all the new tags.
   claim if succeeds and room_to_add(slots, result) >= 0 {
     every at, tag in result.keys() {
-      not @replacements.has_new(tag) or at < room_to_add(slots, result)
+      not @replacements.lost_by_new.has(tag) or at < room_to_add(slots, result)
     }
   }
 
   var needed = Map<Tag, Change>(), handed_over = Set<Tag>()
   for new, lost in @replacements.lost_by_new {
     invariant every tag: Tag {
-      is_added =
-        @replacements.has_new(tag) and not _rest.has(tag) and door.answer(slots, tag) is none
+      is_added = @replacements.lost_by_new.has(tag)
+        and not _rest.has(tag)
+        and door.answer(slots, tag) is none
       needed.get(tag) == if is_added { @asks(slots, tag) } else { none }
     }
 
@@ -139,7 +140,7 @@ pub fn ChangeList.changes_for(self, slots: Slots) -> Changes {
     }
 
     invariant every at, other in needed.keys() {
-      not @replacements.has_new(other) or at < handed_over.size
+      not @replacements.lost_by_new.has(other) or at < handed_over.size
     }
 
     if not (is_overfilled and handed_over.has(tag)) { needed[tag] = change }

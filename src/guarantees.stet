@@ -14,7 +14,10 @@ pub proof fn a_second_run_is_not_refused(approved: Plan, list: ChangeList, seen:
   }
 
   prove every _, lost in list.replacements.lost_by_new { list.changes.get(lost) == :remove }
-  prove every _, lost in list.replacements.lost_by_new { not list.replacements.has_new(lost) }
+  prove every _, lost in list.replacements.lost_by_new {
+    not list.replacements.lost_by_new.has(lost)
+  }
+
   prove every _, lost in list.replacements.lost_by_new {
     list.asks(approved.before, lost) == :remove
   }
@@ -57,7 +60,7 @@ pub proof fn a_replacement_hands_over(
 
   claim every tag: Tag {
     list.changes.has(tag)
-      or list.replacements.has_new(tag)
+      or list.replacements.lost_by_new.has(tag)
       or answer(after, tag) == answer(before, tag)
   }
 }

@@ -114,7 +114,7 @@ spec fn is_asked_by(command: Command, path: Path, request: Request) -> Bool {
     :tidy(table, _) => path == table.path()
       and request is :list(asked)
       and asked.changes.is_empty()
-      and asked.replacements.is_empty()
+      and asked.replacements.lost_by_new.is_empty()
     else => false
   }
 }

@@ -47,7 +47,7 @@ fn plan_list(slots: Slots, list: ChangeList) -> Outcome {
   }
 
   prove every tag: Tag {
-    (any new in outcome.no_room { list.replacements.lost_for(new) == tag })
+    (any new in outcome.no_room { list.replacements.lost_by_new.get(new) == tag })
       == (is_overfilled and list.is_handed_over(slots, tag))
   }
 
@@ -56,7 +56,7 @@ fn plan_list(slots: Slots, list: ChangeList) -> Outcome {
   }
 
   prove every tag in outcome.no_room {
-    if list.replacements.has_new(tag) {
+    if list.replacements.lost_by_new.has(tag) {
       is_overfilled
     } else {
       needed.get(tag) == list.changes.get(tag)

@@ -55,7 +55,8 @@ pub spec fn matches_changes(before: Slots, asked: Changes, after: Slots, no_room
 // in a table that has no room for new hours.
 pub spec fn matches_list(before: Slots, list: ChangeList, after: Slots, no_room: [Tag]) -> Bool {
   (every tag: Tag {
-    is_left = no_room.has(tag) or any new in no_room { list.replacements.lost_for(new) == tag }
+    is_left = no_room.has(tag)
+      or any new in no_room { list.replacements.lost_by_new.get(new) == tag }
     answer(after, tag) == match list.asks(before, tag) {
       some(change) if not is_left => change.hours()
       else => answer(before, tag)
