@@ -4,7 +4,7 @@ import ./door { Slots }
 import ./layout { bytes_of, is_table, offset_of, slot_in, spells }
 import ./plan { Plan, stage }
 import ./rounds { Round, Write, may_see, written }
-import ./safety { answers_old_or_new, has_empty_slot, is_safe }
+import ./safety { answers_old_or_new, has_empty_slot }
 
 // The file once `data` has been written at `offset`.
 pub spec fn patched(file: [u8], offset: Int, data: [u8]) -> [u8] {

@@ -90,12 +90,8 @@ fn parse(bytes: [u8]) -> Register {
   var listed = Register {}
   for index, line in lines {
     number = index + 1
-    parse_line(
-      edit listed,
-      number,
-      line,
-      is_after_end: end is some(at) and index > at,
-    ) catch mistake {
+    is_after_end = end is some(at) and index > at
+    parse_line(edit listed, number, line, is_after_end) catch mistake {
       bad_line = BadLine { number, mistake }
       if end is none { fail NoEnd { bad_line } }
       fail bad_line

@@ -79,8 +79,7 @@ pub fn perform(path: Path, request: Request, pause: Duration) -> Outcome {
 
 // What a dry run and a real one both do once they've read the table.
 fn begin(slots: Slots, request: Request) -> Outcome {
-  // Runs don't get the table in order, so a newer register may have been carried out during the
-  // wait.
+  // Runs don't get the table in order, so a newer register may have been carried out meanwhile.
   if request is :register(file, _) { file.check_unchanged() }
   outcome = preparation.prepare(slots, request)
   report.name_stranded(outcome.plan.before)
