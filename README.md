@@ -1,16 +1,20 @@
 # doortable
 
 A laundry door keeps its table of key tags open forever, so replacing the file has no effect.
-`doortable` edits the file in place, in an order that keeps every valid tag working after each
-write, even if it's killed or the power fails. It runs on Linux. Build it with
-`stet release -o out/doortable`, and put out/ on your PATH.
+`doortable` adds tags, removes them and changes their hours in place. It orders its writes so that
+every valid tag keeps working, even if it's killed or the power fails.
+
+It runs on Linux. Build it with `stet release -o out/doortable`, and put out/ on your PATH.
+
+## Updating the table
+Give `update` a list of changes in a file, or `-` to read one from standard input.
 
     $ doortable create door.tab --slots 64
     $ printf 'add 04a1b2c3 07:00-22:00\nadd 0badcafe 07:00-22:00\n' | doortable update door.tab -
     2 added, 0 changed, 0 removed, 0 hidden copies cleaned up
     longest scan: 2 slots, was 1
     4 writes in 2 rounds
-    $ printf 'change 04a1b2c3 08:00-20:00\nremove 0badcafe  # lost\n' > changes
+    $ printf 'change 04a1b2c3 08:00-20:00\nremove 0badcafe  # moved out\n' > changes
     $ doortable update door.tab changes
     0 added, 1 changed, 1 removed, 0 hidden copies cleaned up
     longest scan: 2 slots, was 2
@@ -20,30 +24,60 @@ write, even if it's killed or the power fails. It runs on Linux. Build it with
     $ doortable find door.tab 04a1b2c3
     08:00-20:00
 
-Every update also cleans up duplicates and shortens scans, and `doortable tidy door.tab` does only
-that. Both take `--dry-run`, which lists the writes without making them, and `--pause TIME`. After a
-kill, run the same update again.
+| Line | What it does | It's refused if |
+|-|-|-|
+| `add TAG HOURS` | Lets a tag in | The tag has other hours already |
+| `change TAG HOURS` | Gives a tag new hours | The tag is missing |
+| `remove TAG` | Locks a tag out | |
+| `replace OLD NEW` | Hands OLD's hours to NEW | Both are missing, or both have hours that differ |
 
-A table has from 3 to 4,194,304 slots, and holds two tags fewer than it has slots. `create` refuses
-any other size. The other commands refuse a file of more than 67,108,880 bytes without reading it.
-Lists and registers have no size limit. They're held in memory, so a huge file that's given as one
-can use it all up, with nothing changed.
+A tag is a hexadecimal number of up to 64 bits, whatever its case and leading zeros. Hours are one
+daily span, `HH:MM-HH:MM`, which may run past midnight or end at 24:00. Its two times must differ.
 
-A list that isn't empty has to end in LF, even after a comment. Otherwise it may have been cut off,
-so it's refused. **A list that's cut exactly between two lines can't be told from a whole one**, and
-the changes that are left in it are made.
+A `#` starts a comment, and a tag may appear only once. Every line has to end in LF or CR LF, even
+the last. One bad or refused line stops the whole list. A change that's already made is passed over,
+so **after a kill or a power cut, run the same update again**.
 
-A tag is *stranded* if its record is active but the door can't find it at all, as when a damaged
-flag ends its search early. `update` and `tidy` drop it, as it wasn't opening the door. But before
-their first write, and in a dry run too, they name each such record on standard error, in the order
-of the slots and whatever the list asks for its tag. Keep these lines, to know whom to add again:
+Every update also cleans up duplicates and shortens the door's scans, and `doortable tidy door.tab`
+does only that. Both take `--dry-run` or `-n`, which lists the writes without making them. Each
+round of writes is followed by a pause of 50 ms for the door's searches, which `--pause TIME` sets.
 
-    doortable: 0a1b2c3d 06:00-22:00 was stranded
+## Replacing a lost tag
 
-A spare copy of a tag that the door does find isn't named, and a refused update names none. If
-standard error can't be written, the update still goes on.
+    $ echo 'replace 04a1b2c3 0c0ffee0  # flat 3 lost theirs' | doortable update door.tab -
+    1 added, 0 changed, 1 removed, 0 hidden copies cleaned up
+    longest scan: 2 slots, was 2
+    4 writes in 4 rounds
 
-| Exit code | Meaning |
+NEW takes the room that OLD leaves, so this works in a full table. NEW is made active first, so that
+a kill can't lose the hours. So **the lost tag may work until an update has finished**.
+
+If the door finds NEW already, OLD is just removed, and you're warned to check the line. It may be a
+second run, or the tags may be swapped or mistyped.
+
+## Matching a register
+A register lists everyone who may use the laundry, with `TAG HOURS` on each line, and closes with
+the line `end`. Otherwise it's written like a list. `reconcile` adds the tags that are missing,
+changes hours that differ, and removes every other tag. It prints those changes before it writes.
+
+    $ printf '0c0ffee0 06:00-22:00  # flat 3\n5 10:00-18:00\nend\n' > register
+    $ doortable reconcile door.tab register
+    add 00000005 10:00-18:00
+    change 0c0ffee0 06:00-22:00  # was 08:00-20:00
+    1 added, 1 changed, 0 removed, 0 hidden copies cleaned up
+    longest scan: 2 slots, was 2
+    9 writes in 9 rounds
+
+To start a register, run `{ doortable show door.tab && echo end; } > register`. A dry run prints the
+same as a real one, with the same exit code. The rest is as for an update.
+
+**A run that would remove more than 10 tags is refused**, in case the register is another
+building's. `--max-removals N` sets another limit, from 0 up. A run is also refused if its
+register's file has changed by the time it gets the table. **Standard input (`-`) and pipes can't be
+checked** for that, so an older reconcile that's fed by one can let a lost tag back in.
+
+## Exit codes
+| Code | Meaning |
 |-|-|
 | 0 | Done, and on the disk |
 | 1 | The tags named on standard error won't fit, and the rest is done. For `find`, no such tag |
@@ -51,114 +85,39 @@ standard error can't be written, the update still goes on.
 | 3 | Cut short by a failed disk, or by the file's deletion or replacement. Do as the last line says |
 | 101 | `show`, `find` or a dry run couldn't print, or the program found a bug in itself |
 
-After a failed disk the table still works, and a second run finishes the job.
+## Limits
+- A table has from 3 to 4,194,304 slots, and holds two tags fewer. `create` refuses any other size,
+  and the other commands refuse a file of more than 67,108,880 bytes without reading it.
+- **Give a table twice as many slots as tags.** Then most updates take a second or two, changing 510
+  tags about a second, and half a million under 20 seconds. A full table changes or replaces one tag
+  at a time, so all 510 in 512 slots take over three minutes, and 4,094 in 4,096 about half an hour.
+- The table is held in memory, at about 50 MB for a million slots, besides the changes and their
+  plan. Changing two million tags in the largest table takes 40 seconds and 1 GB. A register takes
+  about a fifth more of each, and replacing the tags about half as much again.
+- Lists and registers have no size limit, so a huge one can use up the memory, with nothing changed.
+- **A list that's cut exactly between two lines can't be told from a whole one**, and is carried
+  out.
+- Runs take turns with the table **in no set order**, so if one has to follow another, let the other
+  end first. A run that has waited five seconds says so once, and then waits as long as it takes.
 
-Runs take turns with the table. **Waiting runs, updates too, get it in no set order**, so if one has
-to follow another, don't start it until the other has ended. After five seconds, any command says
-this once on standard error, and then waits as long as it takes:
+## If something goes wrong
+**The disk fails.** The table still works, and a second run finishes the job.
 
-    doortable: waiting for another run to finish with the table
+**The table is deleted or replaced.** The door still has the old file, so restart it, and then run
+the update again. An update that's under way exits with 3 and says so. Lines about `Disk.unlink` and
+`Disk.close` may come first, but the last line is the one to follow. The door's old copy,
+`/proc/PID/fd/N`, can be read by `show` and `find`, but can't be updated, even in a dry run.
 
-If someone has already replaced the file, restart the door once, since it still has the old one. If
-the file loses its last name before an update has made all its writes, the exit code is 3, and the
-last line is:
+**A write is denied because "someone may have planted" the table.** In a folder that everyone can
+write (mode 1777), an update is refused if the table belongs to another user or has a second hard
+link, though a dry run passes. **Don't remove the file**, as the message advises, or copy it, since
+the door would stay on its old copy. Instead, stop others from writing the folder, or `mv` the table
+to a folder of your own on the same file system, and give the door that path for its next start. You
+can also remove the other hard link, and update the table as its owner.
 
-    doortable: the table was deleted or replaced during this update; restart the door, then run this again
-
-If the file has no name left when the run gets the table, `update`, `reconcile` and `tidy` are
-refused, and so are their dry runs. That includes the door's old copy, `/proc/PID/fd/N`, which
-`show` and `find` still read.
-
-    doortable: that table has been deleted or replaced; restart the door, then update the file that it opens
-
-## Replacing a lost tag
-In a list of changes, this line hands a lost tag's hours to a new one:
-
-    replace 04a1b2c3 0badcafe  # flat 3 lost theirs
-
-`replace OLD NEW` has the result of `remove OLD` and `add NEW HOURS`, with just the hours that the
-door finds for OLD, and the summary counts it as those two lines. The tags have to differ, and
-neither may be on another line.
-
-| The door finds | What happens |
-|-|-|
-| Only OLD | NEW gets its hours, and OLD is removed |
-| Both, with the same hours | OLD is removed |
-| Both, with different hours | The list is refused, as that `add` would be |
-| Only NEW | The line is passed over, with a warning that OLD wasn't in the table |
-| Neither | The list is refused, and OLD is named |
-
-If the door finds NEW already, this may be a second run, or the tags may be swapped or mistyped. So
-unless the list is refused, each such line gets a warning, in a dry run too. They come in the list's
-order, after any stranded tags:
-
-    doortable: 0badcafe already worked, and still does; check that it's the new tag
-
-NEW takes the room that OLD leaves, ahead of any `add`, so this works in a full table. In one that's
-too overfilled for a `change`, a missing NEW is named as not fitting, and a warning says that OLD
-still works.
-
-NEW is made active before OLD is removed, so that a kill can't lose the hours. So **the lost tag may
-work until the update has finished**, and after a kill, until you run it again.
-
-## Matching a register
-`doortable reconcile TABLE REGISTER` works out the changes itself, from a register of everyone who
-may use the laundry. It adds the tags that the door doesn't find, changes hours that differ, and
-removes every other tag. A REGISTER of `-` is standard input.
-
-    $ printf '04a1b2c3 06:00-22:00  # flat 3\n5 10:00-18:00\nend\n' > register
-    $ doortable reconcile door.tab register
-    add 00000005 10:00-18:00
-    change 04a1b2c3 06:00-22:00  # was 08:00-20:00
-    1 added, 1 changed, 0 removed, 0 hidden copies cleaned up
-    longest scan: 2 slots, was 2
-    9 writes in 9 rounds
-
-Each line has a tag and its hours, written as in a list of changes, and a tag may appear only once.
-A bad line refuses the whole register. It has to close with the line `end`, after which only
-comments and blank lines may come. One without it may have been cut off, so it's refused. `end`
-alone means nobody. To start a register, run `{ doortable show door.tab && echo end; } > register`.
-
-**A run that would remove more than 10 tags is refused**, in case the register is another
-building's. `--max-removals N` sets another limit, from 0 up. Only tags that the door finds count. A
-refused run changes nothing, prints nothing on standard output, and names no stranded tag.
-
-Before its first write, it prints a line for each change to be made, in order of tag number. A
-removal's is like `remove 00000012  # was 10:00-18:00`, and a tag that won't fit has none. If they
-can't be printed, it warns and goes on. The summary follows once it has finished. `--dry-run` or
-`-n` prints the same, gives the same exit code, and writes nothing.
-
-The rest is as for an update, and the table is compared once the run has it to itself. Additions get
-room in the register's order. A stranded tag is named, and added again if it's in the register.
-
-If REGISTER names an ordinary file, it's read again once the run has the table, in a dry run too.
-If it has other bytes by then, or is gone or unreadable, the run is refused:
-
-    doortable: the register has changed since this run read it; run it again
-
-**Standard input and pipes can't be checked.** An older reconcile that's fed by one can undo a newer
-one, and let a lost tag back in.
-
-## How it works
-An update is a series of *rounds*, whose writes are safe to land in any order. Each is followed by a
-sync, and by a pause of 50 ms so that a search in progress ends before the next round.
-
-1. Duplicates and stranded tags are marked removed, and then the tags that were asked to go.
-2. Tags move back into the removed slots that their searches pass over, longest search first. Then
-   those slots are marked empty. Scans end up as short, in total, as in a new table.
-3. Lost tags are replaced and then hours are changed, with step 2 after each batch. Last, new tags
-   are added.
-
-A move, a change or a replacement takes three rounds: write the record to an inactive slot, mark
-that slot active, and mark the old one removed. Most updates take a second or two. A completely full
-table can only change or replace one tag at a time, so changing all 510 tags in 512 slots takes over
-three minutes, and all 4,094 in 4,096 about half an hour. Other runs wait meanwhile, so **give a
-table twice as many slots as tags**. Then changing 510 takes about a second, and half a million
-under 20 seconds.
-
-Each command holds the whole table in memory, which is about 50 MB for a million slots, besides the
-changes and their plan. Changing two million tags in the largest table takes 40 seconds and 1 GB,
-and about a fifth more of each by a register. Replacing them takes about half as much again.
+**A tag "was stranded".** Its record was active but the door couldn't find it, as when a damaged
+flag ends a search early. An update drops such records, but first names each on standard error, with
+its hours. Keep those lines, to know whom to add again.
 
 ## The file
 This is the door's format. Numbers are big-endian.
@@ -173,109 +132,72 @@ starts at slot `((tag * 0x9e3779b97f4a7c15 mod 2^64) >> 32) mod slots`, and goes
 at the end. It stops at an empty slot, at an active one with that tag, or after reading them all.
 
 ## What's proved
-The proofs begin once the options, the list or the register have been read, and say what's done with
-them. **Reading that text is only tested**, except where a line below says otherwise. So are the
-wording and order of all that's printed. What's proved of an update holds for a reconcile too.
+The proofs begin once the options and the list or register have been read. What's said of an update
+holds for a reconcile too.
 
-**The plan.** The planner isn't proved. Each plan is checked at run time, before its first write,
-and one that failed would stop the program with exit code 101. It's proved that if the check passes,
-then whichever of a round's writes have landed, and whatever a half-written record holds:
-- Every tag finds its old hours or its new ones, where a tag that's added or removed has none on one
-  side. So no search is cut off, and no older duplicate is uncovered.
-- No record is written while its slot is active. A slot is only made active once the same plan has
-  written its whole record, so one that a kill left half written never is.
-- The last empty slot is never filled.
+**The writes.** The planner isn't proved, so each plan is checked before its first write, and one
+that failed would give exit code 101. For a plan that passes, whichever of a round's writes have
+landed in the file, and however a record is torn:
+- Every tag finds its old hours or its new ones, which may be none if it's added or removed.
 - The door finds a replacement's OLD or its NEW, with OLD's hours if it found OLD at first.
-- In the end every change is made or listed as not fitting, every `remove` is made, and no other
-  tag's hours have changed.
+- No active record is written, and a slot is only made active once the plan has written its record.
+- The last empty slot is never filled, and no write touches the header or goes past the end.
 
-**What fits, and what's refused.**
-- A tag that's listed as not fitting is left as it was, and its change was still to be made.
-- An `add` is only left out if the table ends up full, with at most two slots to spare. New hours or
-  a replacement are only left out if it ends up overfilled, with fewer than two.
-- An update that adds any tag, even by a replacement, leaves at least two slots to spare.
-- In a list without replacements, no `add` gets room ahead of an earlier one.
-- A list conflicts with the table exactly when it adds a tag that has other hours, changes a missing
-  one, or has a replacement of which the door finds neither tag, or both with different hours. A
-  list that didn't conflict still doesn't after its update is cut short.
+**The result.**
+- Every change is made, or else is still needed and named as not fitting, with its tags left as they
+  were. No other tag's hours change. Only a finished update exits with 0 or 1, and with 0 just if
+  everything fitted.
+- So after exit code 0, the door finds NEW and not OLD, with any hours that OLD had. After a
+  reconcile, it finds exactly the register's tags and hours.
+- A `remove` always fits. An addition is only left out if the table ends with at most two slots to
+  spare, and new hours or a replacement with fewer than two. An update that adds a tag leaves at
+  least two. In a list without replacements, no `add` gets room ahead of an earlier one.
 
-**A replacement.**
-- After an update that exits with 0, the door finds NEW and not OLD. If it found OLD before, NEW has
-  those hours. With 1, that holds too unless NEW didn't fit, and then OLD works as it did.
-- It changes no other tag's hours.
-- If the door finds NEW already, a warning is handed to standard error before the first write, and
-  by a dry run. A refused run gives none.
+**Refusals.** After exit code 2, no table has been edited.
+- A list conflicts with the table in just the cases shown above. A register does just if it removes
+  too many tags, or has hours that a list couldn't give and that the tag doesn't have already. One
+  that didn't conflict still doesn't after its run is cut short.
+- A list has to be empty or end in LF. A register has to end in LF, and have an `end` line.
+- An update or a dry run only goes ahead if, once the table is locked, it still has a name, and a
+  register that was named as an ordinary file gives the same bytes again.
 
-**A register.**
-- After a reconcile that exits with 0, the door finds exactly the register's tags, each with its
-  hours. With 1, those that didn't fit are as they were, and the rest match.
-- A register is only accepted if it ends in LF and has an `end` line. Which lines count as `end` is
-  only tested.
-- If REGISTER names an ordinary file, a reconcile or its dry run only goes ahead if that name gave
-  the same bytes again after the table was locked.
-- A reconcile that would remove more tags than `--max-removals`, which is 10 by default, writes
-  nothing. They're counted in the table as it was read under the lock.
-- A register only conflicts with the table for that reason, or for hours that a list couldn't give
-  and that the door doesn't already find for that tag.
-- Wherever a reconcile is cut short, each tag finds its old hours or the register's, so one that's
-  in both still works. With the same limit, that register doesn't conflict the next time.
-- A line is made for each change, and none in a refused run. Text made from those lines is handed to
-  standard output before the first write. That it has them all is only tested.
+**Warnings.** Before the first write, and in a dry run, standard error is handed a line for each
+stranded record, and each NEW that already works. No other record is called stranded. Before a
+reconcile writes, standard output is handed text that's made from a line for each change. A refused
+run gives none of these.
 
 **The file.**
-- A file's bytes are accepted exactly when they have the layout above, whatever is in place of the
-  zeros, and from 1 to 4,194,304 slots. They're read as that says, and no damaged table crashes the
-  decoder. The starting slot follows the formula above.
-- `create` saves an empty table, of 3 to 4,194,304 slots. The read of a table stops once it's past
-  the largest one's size.
-- What's proved of a plan's slots holds for the file's bytes too, with any of a round's writes lost
-  or any record torn. No write touches the header or goes past the end.
-- An update locks and reads the file, and writes one flag in each sector again, unchanged. Then it
-  makes exactly the plan's writes, round by round. Each round is synced and then followed by the
-  whole pause, and nothing follows a failure.
-- An update or a dry run only goes ahead if the table's file still had a name after it was locked.
-- No other code in `doortable` edits, replaces or resizes a table. Nothing stops another program
-  from doing so.
-
-**The command.**
-- An update uses the table, the list and the pause that the command line gives. The pause is 50 ms
-  by default. A dry run uses the same table and list, and writes nothing.
-- A list is only accepted if it's empty or ends in LF.
-- A line for each stranded record is handed to standard error before an update's first write, and by
-  a dry run. No other record is called stranded, and none is in a refused run.
-- An update that finishes hands standard error a line for each tag that didn't fit.
-- An update only gives exit code 0 or 1 once it's finished, and then 0 exactly when every tag
-  fitted. After exit code 2 no table has been edited.
+- A file is accepted just if it has the format above, with 1 to 4,194,304 slots and anything for the
+  zeros. It's read and searched as that says, no damage crashes the decoder, and no read goes on
+  past the largest table's size. `create` saves an empty table of an allowed size.
+- A run uses the table, the list or register, the pause and the limit that it's given, with the
+  defaults above. A dry run writes nothing.
+- An update locks and reads the file, writes one flag in each sector again, and then makes exactly
+  the plan's writes. Each round is synced and followed by the whole pause, and nothing follows a
+  failure. No other code edits, replaces or resizes a table.
 
 ## What's only tested
-- That the planner always finds a plan that passes, and leaves the table tidy. The tests try all
-  tables of four slots over six kinds of slot, and random ones after kills.
-- That a second run finishes the job, with the same tags and hours as an unbroken one.
-- Reading the options, the list of changes and the register, the wording of all output, what `show`
-  and `find` print, and the other exit codes. The whole program is compared with a plain list of
-  tags.
-- The warnings that a tag wasn't in the table, and that a lost tag still works. That a NEW is only
-  said to have worked already if it did, and just once.
-- That a reconcile's lines, and those for stranded tags, have left the program before the first
-  write, so that a kill can't lose them. That each stranded record is named only once.
-- That additions get room in their order in a register, or in a list that has replacements.
-- That a reconcile's summary is an update's, that its dry run prints the same, and that what `show`
-  prints is a register.
-- That a register that's saved again with the same bytes is accepted, and so is one from a pipe.
-- That an update goes on, and keeps its exit code, when its output is lost.
-- That a run notices when its table is deleted or replaced partway, and says to restart the door.
-  That `show` and `find` read a file that has no name.
-- That the largest table works, and that a larger size or file gives exit code 2 and the limit.
-- That the locks keep two runs apart, and what a run says while it waits.
-- What the system does with the writes, syncs and pauses. A simulated disk has a power cut or an
-  error at each write and sync, and a separate door searches while the built program runs and is
-  killed.
+- The planner always finds a plan that passes and leaves the table tidy, and a second run ends as an
+  unbroken one would. The tests try all tables of four slots over six kinds of slot, and random ones
+  after kills.
+- Options, lists and registers are read correctly, including which line is `end`. An unchanged
+  register is accepted, and so is one from a pipe.
+- All output has the right words and order, with no line missing or repeated. That covers `show`,
+  `find`, dry runs, the other warnings and the other exit codes. Whole commands are compared with a
+  plain list of tags.
+- Additions get room in their order in a register, or in a list that has replacements.
+- What's printed before the first write has left the program by then, and an update keeps its exit
+  code if its output is lost.
+- The locks keep runs apart, a run notices when its table is deleted or replaced partway, and the
+  largest table works.
+- The system carries out the writes, syncs and pauses. A simulated disk loses power or fails at each
+  one, and a separate door searches while the built program runs and is killed.
 
 ## What's assumed
 - The door has this very file open, and not one that it replaced. The program can't tell, so an
   update of the new file exits with 0.
-- The door reads the file afresh for each search, and a search takes less than the pause. On this
-  door it takes less than 50 ms, which is the default.
+- The door reads the file afresh for each search, which takes less than the pause. On this door it
+  takes less than 50 ms.
 - No other program writes or replaces the table during an update, which could then lose tags and
   still exit with 0. One that writes it can take its turn by running under `flock door.tab`.
 - What an update has read doesn't change before its first sync. After an earlier sync has failed,
