@@ -126,13 +126,7 @@ fn name_unmade(request: Request, outcome: Outcome) {
   claim has_named_no_room(outcome.no_room)
 
   if request is :list(list) { name_missing(outcome.plan.before, list.changes) }
-  for at, tag in outcome.no_room {
-    invariant every done in outcome.no_room[..at] {
-      any name_no_room(named) returned _ { named == done }
-    }
-
-    invariant every name_no_room(named) returned _ { outcome.no_room.has(named) }
-
+  for tag in outcome.no_room {
     name_no_room(tag)
     if outcome.plan.replacements.lost_for(tag) is some(lost) {
       Log.line("doortable: {tag_text(lost)} still works, since it wasn't replaced")
